@@ -1,0 +1,131 @@
+// Who is dancing with whom. Only the functions here can change that, and each has to keep the
+// rules.
+import ./dictionary { min_word_size }
+import ./letters { carries }
+import ./party { Guest, Party, exactly_one_pairing, true_partner }
+
+pub data Dance { partner: Guest, word: Text }
+
+pub type Refusal = same_guest | too_short | not_inside(Guest) | unknown_word
+
+// There's an entry in `dances` for each guest, which is none while they're sitting.
+pub type Floor { pub readonly party: Party, pub readonly dances: List<Dance?> }
+  claim @dances.size == @party.names.size
+  claim every guest in 0..@dances.size { keeps_the_rules(@party, @dances, guest) }
+
+// A dancer's partner is someone else, who dances with them alone, to a word that they both carry.
+spec fn keeps_the_rules(party: Party, dances: [Dance?], guest: Int) -> Bool {
+  dance = dances[guest] else return true
+  dance.partner < dances.size
+    and dance.partner != guest
+    and (dances[dance.partner] is some(back) and back.partner == guest and back.word == dance.word)
+    and party.dictionary.is_childhood_word(
+      dance.word,
+      party.names[guest],
+      party.names[dance.partner],
+    )
+}
+
+pub fn Floor.new(take party: Party) -> Floor {
+  claim identical(result.party, party)
+  claim every dance in result.dances { dance is none }
+
+  dances = List<Dance?>.filled(party.names.size, none)
+  Floor { party, dances }
+}
+
+pub fn Floor.partner_of(self, guest: Guest) -> Guest? { @dances[guest]?.partner }
+
+// Starts two guests dancing. Either may be cutting in, and then the old partner sits down.
+pub fn Floor.pair(edit self, first: Guest, second: Guest, word: Str) {
+  require first < @dances.size and second < @dances.size
+  spec names = old @party.names
+  claim succeeds
+    == (first != second
+      and old @party.dictionary.is_childhood_word(word, names[first], names[second]))
+  claim if fails { identical(self, old self) }
+  claim if succeeds {
+    @dances[first] is some(dance) and dance.partner == second and dance.word == word
+  }
+
+  claim identical(@party, old @party)
+  claim every guest in 0..@dances.size {
+    if succeeds and guest != first and guest != second {
+      is_left = old @partner_of(guest) == first or old @partner_of(guest) == second
+      @dances[guest] == if is_left { none } else { old @dances[guest] }
+    }
+  }
+
+  if first == second { fail Refusal.same_guest }
+  if word.size < min_word_size { fail Refusal.too_short }
+  if not carries(@party.names[first], word) { fail Refusal.not_inside(first) }
+  if not carries(@party.names[second], word) { fail Refusal.not_inside(second) }
+  if not @party.dictionary.words.has(word) { fail Refusal.unknown_word }
+
+  @part(first)
+  @part(second)
+  @dances[first] = Dance { partner: second, word }
+  @dances[second] = Dance { partner: first, word }
+}
+
+// Sends a guest and their partner back to their chairs.
+pub fn Floor.part(edit self, guest: Guest) {
+  require guest < @dances.size
+  claim identical(@party, old @party)
+  claim every other in 0..@dances.size {
+    is_parted = other == guest or old @partner_of(other) == guest
+    @dances[other] == if is_parted { none } else { old @dances[other] }
+  }
+
+  partner = @partner_of(guest) else return
+  @dances[guest] = none
+  @dances[partner] = none
+}
+
+pub fn Floor.sitting_count(self) -> Size { @dances.count(dance => dance is none) }
+
+pub fn Floor.is_full(self) -> Bool {
+  claim result == every dance in @dances { dance is not none }
+
+  // Nobody can win with any pairing but the one.
+  claim if result {
+    every guest in 0..@dances.size { @partner_of(guest) == true_partner(guest) }
+  } by {
+    exactly_one_pairing(@party, @dances.map(dance => Int(dance?.partner else 0)))
+  }
+
+  @dances.all(dance => dance is not none)
+}
+
+// Whether some guests are still sitting, and no two of them could dance.
+pub fn Floor.is_stuck(self) -> Bool {
+  claim result == (not @is_full() and every guest in 0..@dances.size { not @could_stand_up(guest) })
+
+  for guest in 0..@dances.size {
+    if @has_sitting_match(guest) { return false }
+  }
+
+  not @is_full()
+}
+
+spec fn Floor.could_stand_up(self, guest: Int) -> Bool {
+  @dances[guest] is none and any other in 0..guest {
+    @dances[other] is none
+      and @party.dictionary.could_dance(@party.names[other], @party.names[guest])
+  }
+}
+
+fn Floor.has_sitting_match(self, guest: Guest) -> Bool {
+  proved require guest < @dances.size
+  claim result == @could_stand_up(guest)
+
+  if @dances[guest] is not none { return false }
+  for other in 0..guest {
+    if @dances[other] is not none { continue }
+    if @party.dictionary.shared_word(@party.names[other], @party.names[guest]) is not none {
+      return true
+    }
+  }
+
+  false
+}

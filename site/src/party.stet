@@ -1,0 +1,84 @@
+// A guest list for which exactly one pairing includes everyone.
+//
+// The guests are kept in the order in which the puzzle unravels. The first can only dance with the
+// second. With those two gone, the third can only dance with the fourth, and so on. That's quick to
+// check, and it means that a party can always be solved by reasoning, with no guessing.
+import ./dictionary { Dictionary }
+
+// A guest's position in the party's list.
+pub type Guest = Size
+
+pub type Party { pub readonly dictionary: Dictionary, pub readonly names: List<Text> }
+  claim @names.size % 2 == 0
+  claim every guest in 0..@names.size { unravels_at(@dictionary, @names, guest) }
+
+// Among the guests who come later, the first of each couple could dance with the second alone.
+spec fn unravels_at(dictionary: Dictionary, names: [Text], guest: Int) -> Bool {
+  guest % 2 == 1 or every later in guest + 1..names.size {
+    dictionary.could_dance(names[guest], names[later]) == (later == guest + 1)
+  }
+}
+
+// Returns none unless the names unravel in the order given. This is the only way to make a Party.
+pub fn Party.of(take dictionary: Dictionary, take names: List<Text>) -> Party? {
+  if names.size % 2 == 1 { return none }
+  for guest in 0..names.size {
+    invariant every earlier in 0..guest { unravels_at(dictionary, names, earlier) }
+
+    if guest % 2 == 0 and not suits_only_next(dictionary, names, guest) { return none }
+  }
+
+  Party { dictionary, names }
+}
+
+fn suits_only_next(dictionary: Dictionary, names: [Text], guest: Guest) -> Bool {
+  proved require guest < names.size and guest % 2 == 0
+  claim result == unravels_at(dictionary, names, guest)
+
+  for later in guest + 1..names.size {
+    is_match = dictionary.shared_word(names[guest], names[later]) is not none
+    if is_match != (later == guest + 1) { return false }
+  }
+
+  true
+}
+
+// Who a guest dances with when nobody is left sitting.
+pub fn true_partner(guest: Guest) -> Guest {
+  if guest % 2 == 0 { guest + 1 } else { guest - 1 }
+}
+
+// Whether `partners`, which names a partner for each guest, is a pairing that includes everyone.
+pub spec fn Party.is_full_pairing(self, partners: [Int]) -> Bool {
+  partners.size == @names.size and every guest, partner in partners {
+    0 <= partner < @names.size
+      and partner != guest
+      and partners[partner] == guest
+      and @dictionary.could_dance(@names[guest], @names[partner])
+  }
+}
+
+// The brief's promise: the true partners are a pairing that includes everyone, and no other is.
+pub proof fn exactly_one_pairing(party: Party, partners: [Int]) {
+  claim party.is_full_pairing(partners)
+    == (partners.size == party.names.size
+      and every guest in 0..party.names.size { partners[guest] == true_partner(guest) })
+
+  if party.is_full_pairing(partners) {
+    first_couples_are_forced(party, partners, party.names.size / 2)
+  }
+}
+
+proof fn first_couples_are_forced(party: Party, partners: [Int], couples: Int) {
+  require party.is_full_pairing(partners) and 0 <= couples * 2 <= party.names.size
+  claim every guest in 0..couples * 2 { partners[guest] == true_partner(guest) }
+  decreases couples
+
+  if couples > 0 {
+    first_couples_are_forced(party, partners, couples - 1)
+    next = couples * 2 - 2
+    prove unravels_at(party.dictionary, party.names, next)
+    prove partners[next] > next
+    prove partners[next] == next + 1
+  }
+}

@@ -1,0 +1,57 @@
+// Counts the pairings that include everyone by trying them all. It shares no code with the party's
+// own check.
+pub fn count_pairings(guests: [Int], are_matched: [List<Bool>]) -> Int {
+  first = guests.first() else return 1
+  var total = 0
+  for partner in guests[1..] {
+    if are_matched[first][partner] {
+      total += count_pairings(guests[1..].filter(guest => guest != partner), are_matched)
+    }
+  }
+
+  total
+}
+
+fn party_of(take words: List<Text>, take names: List<Text>) -> Party? {
+  Party.of(Dictionary(words), names)
+}
+
+test "a guest list that unravels is a party" {
+  expect party_of(["PLAN", "PANT", "PAIN"], ["PLANK", "PLANET", "PAINTER", "PAINS"]) is not none
+  expect party_of([], []) is not none
+}
+
+test "a list with somebody left over is refused" {
+  expect party_of(["PANT"], ["PLANET", "PAINTER", "PANTRY"]) is none
+  expect party_of(["PANT"], ["PLANET", "PAINTER", "MUSHROOM", "CARDIGAN"]) is none
+}
+
+test "one more known word can allow a second pairing, and then the list is refused" {
+  names: List<Text> = ["PLANKS", "PLANET", "PAINTER", "PAINS"]
+  expect party_of(["PLAN", "PANT", "PAIN"], names) is not none
+  expect party_of(["PLAN", "PANT", "PAIN", "PANS"], names) is none
+}
+
+type Position = Int where 0 <= it < 6
+
+test "whoever suits whom, a list that's accepted has one pairing" (
+  extra: List<(Position, Position)>,
+) {
+  var names: List<Text> = ["", "", "", "", "", ""], words = List<Text>()
+  var are_matched = List.filled(6, List.filled(6, false))
+  for i, (first, second) in [(0, 1), (2, 3), (4, 5)]
+      + extra.map(pair => (Int(pair.0), Int(pair.1))) {
+    // Each link gets a word of its own letter, so that no word turns up by accident.
+    if i >= 26 or first == second { continue }
+    word = "{Char(u8(65 + i))}".repeat(4)
+    words.push(word)
+    names[first].add(word)
+    names[second].add(word)
+    are_matched[first][second] = true
+    are_matched[second][first] = true
+  }
+
+  if party_of(words, names) is not none {
+    expect count_pairings([0, 1, 2, 3, 4, 5], are_matched) == 1
+  }
+}
