@@ -43,6 +43,11 @@ fn suits_only_next(dictionary: Dictionary, names: [Text], guest: Guest) -> Bool 
   true
 }
 
+// The guests sit in alphabetical order, since the party's own order would give the answer away.
+pub fn Party.seating(self) -> List<Guest> {
+  List.filled_by(@names.size, guest => Size(guest)).sorted_by(guest => @names[guest][..])
+}
+
 // Who a guest dances with when nobody is left sitting.
 pub fn true_partner(guest: Guest) -> Guest {
   if guest % 2 == 0 { guest + 1 } else { guest - 1 }

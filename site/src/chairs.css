@@ -1,0 +1,33 @@
+.chairs { display: grid; gap: 6px; align-content: center; margin: 0; padding: 0; list-style: none }
+li { margin: 0 }
+li:nth-child(2n) { --offbeat: -2.5s }
+li:nth-child(3n) { --offbeat: -1.2s }
+
+.guest {
+  display: grid;
+  grid-template-columns: 60px 1fr;
+  align-items: center;
+  gap: 0 10px;
+  width: 100%;
+  padding: 4px 8px;
+  border: 1.5px solid transparent;
+  border-radius: 14px;
+  background: #ffffff0b;
+  color: var(--cream);
+  text-align: start;
+}
+
+.name { font: 700 1.2rem / 1.3 var(--serif); letter-spacing: 0.05em; white-space: nowrap }
+
+@media (min-width: 1000px) {
+  .roomy { gap: 12px }
+  .roomy .guest { grid-template-columns: 1fr; justify-items: center; padding: 10px 8px; text-align: center }
+  .roomy .portrait { width: 92px; margin-bottom: 6px }
+  .roomy .name { font-size: 1.5rem }
+}
+
+@media (max-width: 999px) {
+  .chairs { align-content: start }
+  .guest { grid-template-columns: clamp(26px, 8vw, 44px) 1fr; gap: 0 5px; padding: 3px 5px; border-radius: 10px }
+  .name { font-size: clamp(0.7rem, 3.5vw, 1.2rem); letter-spacing: 0.02em }
+}

@@ -1,0 +1,39 @@
+/* A figure's `color` is its clothes, except around the hair, where it's the hair's old color. */
+.sitter { display: block; width: 100%; overflow: visible }
+path { stroke-linecap: round; stroke-linejoin: round }
+
+.shadow { fill: #0004 }
+.chair-frame { fill: none; stroke: #b98a45; stroke-width: 3.5 }
+.chair-back { fill: #7c2b43; stroke: #b98a45; stroke-width: 2.5 }
+
+.cloth { fill: currentColor }
+.sleeve { fill: none; stroke: color-mix(in srgb, currentColor 82%, #241428); stroke-width: 7 }
+.trousers { fill: none; stroke: color-mix(in srgb, currentColor 42%, #241428); stroke-width: 10 }
+.shoes { stroke: #1c1118; stroke-width: 6 }
+.shirt { fill: #fff8ea }
+.hem { fill: none; stroke: #fff8ea; stroke-width: 1.6; stroke-dasharray: 0.1 3.5 }
+.pearls { fill: none; stroke: #fff8ea; stroke-width: 2.8; stroke-dasharray: 0.1 3.4 }
+.cane { fill: none; stroke: #e3c48c; stroke-width: 2.4 }
+.hat { fill: #4a4158 }
+
+.hair { fill: #dedae4 }
+.mustache { fill: #f4f1f6 }
+.brows { stroke: #f4f1f6; stroke-width: 2 }
+.ink { fill: #2a1a22 }
+.cheek { fill: #e8586055 }
+.line { fill: none; stroke: #4a2224; stroke-width: 1.3 }
+.crease { fill: none; stroke: #4a222466; stroke-width: 0.9 }
+.lens { fill: #fff3; stroke: #463238; stroke-width: 1.1 }
+.young { opacity: 0 }
+
+.occupant { transition: opacity 0.5s }
+.occupant.away { opacity: 0 }
+
+@media (prefers-reduced-motion: no-preference) {
+  .nodding {
+    transform-origin: 0 12px;
+    animation: nod 3.6s var(--offbeat, 0s) ease-in-out infinite alternate;
+  }
+}
+
+@keyframes nod { from { rotate: -4deg } to { rotate: 4deg } }
