@@ -1,8 +1,104 @@
-import test_tabs { css, open_tab }
+import test_tabs { BrowserTab, css, open_tab }
 
 with test_tabs
+
+pub fn introduce(tab: BrowserTab, first: Str, second: Str, word: Str) {
+  tab.click(first)
+  tab.click(second)
+  tab.type("Childhood word", word)
+  tab.click("Dance")
+}
+
+pub fn remark(tab: BrowserTab) -> Text { tab.texts(css(".remark")).join("") }
+
+pub fn chosen(tab: BrowserTab) -> List<Text> { tab.texts(css(".guest[aria-pressed=true] .name")) }
+
+pub fn dancing(tab: BrowserTab) -> List<Text> { tab.texts(css(".guest.dancing .name")) }
 
 test "the guests sit in alphabetical order, which doesn't give the answer away" {
   tab = open_tab("/")
   expect tab.texts(css(".guest .name")) == ["CHARIOT", "CLARINET", "PAINTER", "PLANET"]
+}
+
+test "PLANET and PAINTER dance to PANT, however it's typed" {
+  tab = open_tab("/")
+  introduce(tab, "PLANET", "PAINTER", " pAnt ")
+  expect remark(tab) == "PLANET and PAINTER were both PANT once."
+  expect tab.texts(css(".guest.dancing small")) == ["with PLANET", "with PAINTER"]
+  expect tab.texts(css(".guest .marked")).join("") == "PANTPANT"
+  expect chosen(tab).is_empty() and tab.value("Childhood word") == ""
+}
+
+test "a refused word is explained, and stays to be corrected" {
+  (word, reason) = each(
+    ("", "A childhood word has at least four letters."),
+    ("pan", "A childhood word has at least four letters."),
+    ("plan", "PAINTER has no L."),
+    ("pate", "PLANET has no E after PAT. The letters have to come in order."),
+    ("paet", "PAINTER has no T after PAE. The letters have to come in order."),
+    ("pa nt", "Use only the letters A to Z."),
+    ("pané", "Use only the letters A to Z."),
+  )
+
+  tab = open_tab("/")
+  introduce(tab, "PLANET", "PAINTER", word)
+  expect remark(tab) == reason
+  expect dancing(tab).is_empty() and chosen(tab).size == 2 and tab.value("Childhood word") == word
+}
+
+test "letters that both carry have to be a known word" {
+  tab = open_tab("/")
+  introduce(tab, "CHARIOT", "CLARINET", "cari")
+  expect remark(tab) == "They both carry CARI, but it isn't a word that this game knows."
+}
+
+test "a word needs two guests" {
+  tab = open_tab("/")
+  tab.click("PLANET")
+  tab.type("Childhood word", "pant")
+  tab.press("enter")
+  expect remark(tab) == "Pick two guests first."
+  tab.click("PAINTER")
+  expect tab.is_focused("Childhood word")
+  tab.press("enter")
+  expect dancing(tab) == ["PAINTER", "PLANET"]
+}
+
+test "a third pick replaces the second, and a pick can be taken back" {
+  tab = open_tab("/")
+  for name in ["PLANET", "CHARIOT", "PAINTER"] { tab.click(name) }
+  expect chosen(tab) == ["PAINTER", "PLANET"]
+  tab.click("PLANET")
+  expect chosen(tab) == ["PAINTER"]
+  tab.press("escape")
+  expect chosen(tab).is_empty()
+}
+
+test "typing lights the word in every guest who carries it" {
+  tab = open_tab("/")
+  tab.type("Childhood word", "lane")
+  expect tab.texts(css(".guest.carrier .name")) == ["CLARINET", "PLANET"]
+  expect tab.texts(css(".guest .marked")).join("") == "LANELANE"
+}
+
+test "the comparison dims unshared letters, and threads those that are found in both" {
+  tab = open_tab("/")
+  tab.click("PLANET")
+  tab.click("PAINTER")
+  expect tab.texts(css(".tile.unshared")) == ["L", "I", "R"]
+  tab.type("Childhood word", "pate")
+  expect tab.texts(css(".tile.lit")).join("") == "PATPATE"
+  expect tab.count(css(".thread")) == 3
+
+  // The third thread joins the last of six tiles to the fifth of seven.
+  expect tab.attribute(css(".thread:nth-of-type(3)"), "d") == "M337 37C337 51 279 51 279 65"
+}
+
+test "a false lead strands the others, until someone cuts in" {
+  tab = open_tab("/")
+  introduce(tab, "PLANET", "CLARINET", "lane")
+  expect tab.count(css(".stuck")) == 1
+  introduce(tab, "PLANET", "PAINTER", "pane")
+  expect dancing(tab) == ["PAINTER", "PLANET"]
+  expect tab.count(css(".stuck")) == 0
 }

@@ -15,14 +15,29 @@ li:nth-child(3n) { --offbeat: -1.2s }
   background: #ffffff0b;
   color: var(--cream);
   text-align: start;
+  cursor: pointer;
+  transition: background 0.15s, border-color 0.15s;
 }
 
+@media (hover: hover) { .guest:hover { background: #ffffff1c } }
+.guest.dancing { background: none; border-color: #ffffff12 }
+.guest.carrier { border-color: var(--gold); border-style: dashed }
+.guest[aria-pressed="true"] { border: 1.5px solid var(--gold); background: #f5c66226 }
+
+.card-text { display: grid }
+small { color: var(--haze); font-size: 0.75rem; line-height: 1.2; white-space: nowrap }
+
 .name { font: 700 1.2rem / 1.3 var(--serif); letter-spacing: 0.05em; white-space: nowrap }
+.name span { transition: color 0.2s, opacity 0.9s }
+.name .marked { color: var(--gold); text-decoration: underline 2px; text-underline-offset: 0.14em }
+.dancing:not(.carrier) .name .marked { color: var(--rose); text-decoration: none }
+.dancing:not(.carrier) .name span:not(.marked) { opacity: 0.42 }
 
 @media (min-width: 1000px) {
   .roomy { gap: 12px }
   .roomy .guest { grid-template-columns: 1fr; justify-items: center; padding: 10px 8px; text-align: center }
   .roomy .portrait { width: 92px; margin-bottom: 6px }
+  .roomy small { min-height: 1.2em }
   .roomy .name { font-size: 1.5rem }
 }
 
@@ -30,4 +45,5 @@ li:nth-child(3n) { --offbeat: -1.2s }
   .chairs { align-content: start }
   .guest { grid-template-columns: clamp(26px, 8vw, 44px) 1fr; gap: 0 5px; padding: 3px 5px; border-radius: 10px }
   .name { font-size: clamp(0.7rem, 3.5vw, 1.2rem); letter-spacing: 0.02em }
+  small { font-size: clamp(0.6rem, 2.8vw, 0.75rem) }
 }

@@ -37,16 +37,16 @@ pub fn carries(name: Str, word: Str) -> Bool {
 
 // Returns where the word's letters are in the name. If the name doesn't carry the whole word, the
 // list stops short at the first letter that can't be found.
-pub fn places(name: Str, word: Str) -> List<Size> {
+pub fn places(name: Str, word: Str) -> List<Int> {
   claim (result.size == word.size) == is_hidden(word.bytes, name.bytes)
   claim result.size <= word.size
-  claim every i, place in result { place < name.size and name[place] == word[i] }
+  claim every i, place in result { 0 <= place < name.size and name[place] == word[i] }
   claim every i in 1..result.size { result[i - 1] < result[i] }
 
-  var found = List<Size>()
+  var found = List<Int>()
   for at, letter in name.bytes {
     invariant found.size <= word.size
-    invariant every i, place in found { place < at and name[place] == word[i] }
+    invariant every i, place in found { 0 <= place < at and name[place] == word[i] }
     invariant every i in 1..found.size { found[i - 1] < found[i] }
     invariant is_hidden(word.bytes, name.bytes)
       == is_hidden(word.bytes[found.size..], name.bytes[at..])

@@ -1,0 +1,32 @@
+// The form in which two guests are introduced.
+import ./comparison { Comparison }
+import ./game
+
+pub view Introduction() {
+  live chosen_names = game.chosen.map(guest => copy game.names[guest])
+
+  <form class="introduction" aria-label="Introduce two guests" on.submit={_ = game.introduce()}>
+    <Comparison first={@chosen_names.get(0)} second={@chosen_names.get(1)} word={game.word}/>
+    <div class="entry">
+      <input
+        id="word"
+        aria-label="Childhood word"
+        placeholder="Childhood word"
+        maxlength="12"
+        autocomplete="off"
+        autocapitalize="characters"
+        spellcheck="false"
+        enterkeyhint="go"
+        value={game.typed}
+        on.input={game.set_typed(value)}
+      />
+      <button class="primary">"Dance"</button>
+    </div>
+    <div class="remarks" role="status">
+      <p class="remark {game.remark.tone.name}-news">{game.remark.text}</p>
+      if game.is_stuck {
+        <p class="stuck">"No two guests who are still sitting share a word. Someone will have to cut in."</p>
+      }
+    </div>
+  </form>
+}

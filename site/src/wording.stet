@@ -1,0 +1,32 @@
+// The sentences that the page works out, kept apart from the views so that they're easy to test.
+import ./floor { Refusal }
+import ./letters { places }
+
+pub fn explain_refusal(refusal: Refusal, word: Str, names: [Text]) -> Text {
+  if not word.bytes.all(letter => letter is 'A'..='Z') { return "Use only the letters A to Z." }
+  match refusal {
+    :same_guest => "Nobody can dance with themselves."
+    :too_short => "A childhood word has at least four letters."
+    :not_inside(guest) => explain_gap(names[guest], word)
+    :unknown_word => "They both carry {word}, but it isn't a word that this game knows."
+  }
+}
+
+// Says where the search for a word in a name runs out.
+fn explain_gap(name: Str, word: Str) -> Text {
+  found = places(name, word).size
+  missing = word[found..found + 1]
+  if name.contains(missing) {
+    "{name} has no {missing} after {word[..found]}. The letters have to come in order."
+  } else {
+    "{name} has no {missing}."
+  }
+}
+
+pub fn prompt(chosen_count: Int) -> Text {
+  match chosen_count {
+    0 => "Pick any two guests who hide the same short word, as PLANET and PAINTER hide PANT."
+    1 => "Now pick a partner, from either side of the hall."
+    else => "Type a word of four letters or more that's hidden, in order, in both."
+  }
+}
