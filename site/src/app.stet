@@ -1,3 +1,4 @@
+import ./ballroom { Ballroom }
 import ./chairs { Chairs }
 import ./game
 import ./introduction { Introduction }
@@ -12,6 +13,7 @@ view Page() {
     <div class="hall">
       <Chairs class="left-wall" aria-label="Guests on the left" guests={game.seating[..@half]}/>
       <Chairs class="right-wall" aria-label="Guests on the right" guests={game.seating[@half..]}/>
+      <Ballroom/>
       <Introduction/>
     </div>
   </main>

@@ -29,7 +29,21 @@ path { stroke-linecap: round; stroke-linejoin: round }
 .occupant { transition: opacity 0.5s }
 .occupant.away { opacity: 0 }
 
+/* A dancer ends up as a child. The animations below only show how they got there. */
+.dancer .shrinking { scale: 0.74 }
+.dancer .sinking { translate: 0 16px }
+.dancer .hair { fill: currentColor }
+.dancer .aged { opacity: 0 }
+.dancer .young { opacity: 1 }
+
 @media (prefers-reduced-motion: no-preference) {
+  .dancer :is(.shrinking, .sinking) { animation: grow-down 1.4s 1s ease-in-out backwards }
+  .dancer .hair { animation: from-gray 1.4s 1s backwards }
+  .dancer .aged { animation: fade-out 1.4s 1s backwards }
+  .dancer .young { animation: fade-in 1.4s 1s backwards }
+  .kicking { transform-origin: -7px -34px; animation: kick 0.6s 2.4s ease-in-out infinite alternate }
+  .swishing { transform-origin: 0 -42px; animation: swish 0.6s 2.4s ease-in-out infinite alternate }
+
   .nodding {
     transform-origin: 0 12px;
     animation: nod 3.6s var(--offbeat, 0s) ease-in-out infinite alternate;
@@ -37,3 +51,9 @@ path { stroke-linecap: round; stroke-linejoin: round }
 }
 
 @keyframes nod { from { rotate: -4deg } to { rotate: 4deg } }
+@keyframes grow-down { from { scale: 1; translate: 0 0 } }
+@keyframes from-gray { from { fill: #dedae4 } }
+@keyframes fade-out { from { opacity: 1 } }
+@keyframes fade-in { from { opacity: 0 } }
+@keyframes kick { to { rotate: 28deg } }
+@keyframes swish { to { transform: skewX(-12deg) } }

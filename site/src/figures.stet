@@ -31,6 +31,32 @@ view SeatedBody(look: Look) {
   <circle cx="3.5" cy="-32" r="3.8" fill={look.skin}/>
 }
 
+// A guest on their feet, who turns back into a child on appearing. Their partner is to the right.
+pub view Dancer(look: Look) {
+  <g class="dancer" style.color={look.cloth}>
+    <g class="shrinking">
+      <StandingBody look={look}/>
+    </g>
+    <g class="sinking"><g transform="translate(0 -77) rotate(-3)"><Head look={look}/></g></g>
+  </g>
+}
+
+view StandingBody(look: Look) {
+  <g class="kicking"><path class="trousers" d="M-7 -34V-5"/><path class="shoes" d="M-10 -2H-4"/></g>
+  <path class="trousers" d="M7 -34V-5"/>
+  <path class="shoes" d="M6 -2H13"/>
+  <path class="sleeve" d="M-12 -59Q-26 -60 -31 -76M12 -59Q18 -48 25 -52"/>
+  <circle cx="-32" cy="-79" r="4.4" fill={look.skin}/>
+  <circle cx="27" cy="-53" r="4.4" fill={look.skin}/>
+  <g transform="translate(0 -4)"><Torso look={look}/></g>
+  if look.hairdo.wears_gown {
+    <g class="swishing">
+      <path class="cloth" d="M-14 -42H14Q20 -30 28 -17Q0 -7 -28 -17Q-20 -30 -14 -42Z"/>
+      <path class="hem" d="M-24 -19Q0 -11 24 -19"/>
+    </g>
+  }
+}
+
 view Torso(look: Look) {
   <path class="cloth" d="M-15 -30V-50Q-15 -60 -5 -61H5Q15 -60 15 -50V-30Z"/>
   if look.hairdo.wears_gown {

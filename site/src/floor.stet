@@ -6,6 +6,8 @@ import ./party { Guest, Party, exactly_one_pairing, true_partner }
 
 pub data Dance { partner: Guest, word: Text }
 
+pub data Couple { first: Guest, second: Guest, word: Text }
+
 pub type Refusal = same_guest | too_short | not_inside(Guest) | unknown_word
 
 // There's an entry in `dances` for each guest, which is none while they're sitting.
@@ -80,6 +82,18 @@ pub fn Floor.part(edit self, guest: Guest) {
   partner = @partner_of(guest) else return
   @dances[guest] = none
   @dances[partner] = none
+}
+
+// Lists each dancing couple once, in the order of the chairs.
+pub fn Floor.couples(self) -> List<Couple> {
+  var couples = List<Couple>()
+  for guest in @party.seating() {
+    dance = @dances[guest] else continue
+    if couples.any(couple => couple.first == dance.partner) { continue }
+    couples.push(Couple { first: guest, second: dance.partner, word: dance.word })
+  }
+
+  couples
 }
 
 pub fn Floor.sitting_count(self) -> Size { @dances.count(dance => dance is none) }

@@ -22,6 +22,7 @@ pub live names = @floor.party.names
 pub live seating = @floor.party.seating()
 pub live looks: List<Look> = @names.map(name => look_of(name, @names.count(other => other < name)))
 pub live word = @typed.trim().upper_ascii()
+pub live couples = @floor.couples()
 pub live is_stuck = @floor.is_stuck()
 pub live remark = @answer else Remark { text: wording.prompt(@chosen.size), tone: :plain }
 

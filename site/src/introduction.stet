@@ -5,7 +5,7 @@ import ./game
 pub view Introduction() {
   live chosen_names = game.chosen.map(guest => copy game.names[guest])
 
-  <form class="introduction" aria-label="Introduce two guests" on.submit={_ = game.introduce()}>
+  <form class="introduction" aria-label="Introduce two guests" on.submit={submit()}>
     <Comparison first={@chosen_names.get(0)} second={@chosen_names.get(1)} word={game.word}/>
     <div class="entry">
       <input
@@ -29,4 +29,9 @@ pub view Introduction() {
       }
     </div>
   </form>
+}
+
+// On a small screen the dance floor may be out of sight, and the player shouldn't miss the dance.
+fn submit() {
+  if game.introduce() { Window.scroll_into_view("ballroom") }
 }

@@ -1,0 +1,41 @@
+svg {
+  grid-area: ballroom;
+  display: block;
+  width: 100%;
+  border-radius: 16px;
+  box-shadow: 0 0 0 1px #f5c66238, 0 12px 40px #0006;
+  scroll-margin: 8px;
+}
+
+text { fill: var(--cream); font-family: var(--serif); text-anchor: middle }
+.caption { font-size: 22px; font-style: italic }
+
+.kept, .extra { stroke: #3a1c26; stroke-width: 3.5; stroke-linejoin: round; paint-order: stroke; font-weight: 700 }
+.kept { fill: #ffdc85; font-size: 20px }
+.extra { font-size: 16px; opacity: 0 }
+
+@media (prefers-reduced-motion: no-preference) {
+  .couple { transition: translate 0.9s ease-in-out, scale 0.9s ease-in-out; animation: arrive 0.4s }
+  .kept { animation: close-up 0.9s 1.7s ease-in-out backwards }
+  .extra { animation: drift-away 1.1s ease-in backwards }
+  .swaying { animation: sway 1.2s 2.4s ease-in-out infinite }
+  .turning { animation: turn 6s 2.4s ease-in-out infinite }
+}
+
+@keyframes arrive { from { opacity: 0 } }
+@keyframes close-up { from { translate: var(--start); font-size: 16px } }
+@keyframes drift-away { from { opacity: 1 } to { translate: 0 -22px } }
+
+@keyframes sway {
+  25% { rotate: 5deg; translate: 0 -4px }
+  50% { rotate: 0deg; translate: 0 0 }
+  75% { rotate: -5deg; translate: 0 -4px }
+}
+
+/* The couple glides to one side, spins like a paper doll, and glides back. */
+@keyframes turn {
+  20% { translate: 11px -4px; scale: 1 1 }
+  30% { translate: 11px -4px; scale: -1 1 }
+  70% { translate: -11px -2px; scale: -1 1 }
+  80% { translate: -11px -2px; scale: 1 1 }
+}

@@ -1,0 +1,83 @@
+// The dance floor, and the couples on it.
+import ./figures { Dancer }
+import ./floor { Couple }
+import ./game
+import ./letters { places }
+import ./scenery { Scenery }
+
+const name_step = 14
+const word_step = 17
+
+data Spot { x: Int, y: Int, scale: F64 }
+
+// Couples spread out in a line, which zigzags and draws back as the floor fills.
+fn spot_for(position: Int, count: Int) -> Spot {
+  x = 40 + 560 * (2 * position + 1) / (2 * count)
+  if count <= 2 { return Spot { x, y: 318, scale: 1.65 } }
+
+  is_at_back = position % 2 == 1
+  scale = if count <= 4 { 1.35 } else { 1.12 }
+  if is_at_back { Spot { x, y: 258, scale: scale * 0.92 } } else { Spot { x, y: 342, scale } }
+}
+
+pub view Ballroom() {
+  live description = if game.couples.is_empty() {
+    "An empty dance floor"
+  } else {
+    "Dancing: {game.couples.map(couple => copy couple.word).join(", ")}"
+  }
+
+  <svg id="ballroom" viewBox="0 0 640 400" role="img" aria-label={@description}>
+    <Scenery/>
+    if game.couples.is_empty() {
+      <text class="caption" x="320" y="286">"Eighty years, and so many letters."</text>
+      <text class="caption" x="320" y="316">"Will anybody recognize them?"</text>
+    }
+    for i, couple in game.couples
+        key (game.names[couple.first], game.names[couple.second], couple.word) {
+      spot = spot_for(i, game.couples.size)
+      <g class="couple" style.translate="{spot.x}px {spot.y}px" style.scale={spot.scale}>
+        <DancingCouple couple={couple}/>
+      </g>
+    }
+  </svg>
+}
+
+view DancingCouple(couple: Couple) {
+  <ellipse rx="78" ry="26" fill="url(#glow)"/>
+
+  // Each couple takes its own time over a turn, so that they don't move like clockwork.
+  <g class="turning" style.animation-duration="{6000 + couple.first % 4 * 1200}ms">
+    <ellipse rx="34" ry="5" fill="#0003"/>
+    <g class="swaying">
+      <g transform="translate(-19 0)"><Dancer look={game.looks[couple.first]}/></g>
+      <g transform="translate(19 0) scale(-1 1)"><Dancer look={game.looks[couple.second]}/></g>
+    </g>
+  </g>
+  <FadingName name={game.names[couple.first]} word={couple.word} y={17}/>
+  <FadingName name={game.names[couple.second]} word={couple.word} y={35}/>
+}
+
+// A name whose extra letters drift away, while the rest close up into the childhood word. Both of a
+// couple's names end in the same place.
+view FadingName(name: Str, word: Str, y: Int) {
+  live kept = places(name, word)
+
+  <g class="fading-name">
+    for at in 0..name.size {
+      x = centered(at, name.size, name_step)
+      if @kept.find(at) is some(position) {
+        end_x = centered(position, word.size, word_step)
+        <text class="kept" x={end_x} y="26" style.--start="{x - end_x}px {y - 26}px">
+          {name[at..at + 1]}
+        </text>
+      } else {
+        <text class="extra" x={x} y={y} style.animation-delay="{800 + at * 50}ms">
+          {name[at..at + 1]}
+        </text>
+      }
+    }
+  </g>
+}
+
+fn centered(position: Int, count: Int, step: Int) -> Int { (2 * position + 1 - count) * step / 2 }
