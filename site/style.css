@@ -36,6 +36,22 @@ body {
 .left-wall { grid-area: left }
 .right-wall { grid-area: right }
 
+.papers { display: flex; flex-wrap: wrap; align-items: start; justify-content: center; gap: 18px; margin-top: 8px }
+
+.paper {
+  flex: 0 1 624px;
+  min-width: 0;
+  padding: 18px 22px;
+  border-radius: 6px;
+  outline: 1px solid #8e2f4866;
+  outline-offset: -7px;
+  background: var(--cream);
+  color: #33202c;
+}
+
+.paper h2 { margin: 0 0 8px; color: #8e2f48; font-size: 1.35rem; font-style: italic; text-align: center }
+.paper > p { max-width: none; margin: 0 0 6px; text-align: center }
+
 @media (max-width: 999px) {
   .reunion { max-width: 680px; padding: 10px 8px 32px }
 

@@ -1,5 +1,6 @@
 import ./ballroom { Ballroom }
 import ./chairs { Chairs }
+import ./dance_card { DanceCard }
 import ./game
 import ./introduction { Introduction }
 
@@ -16,5 +17,6 @@ view Page() {
       <Ballroom/>
       <Introduction/>
     </div>
+    <div class="papers"><DanceCard/></div>
   </main>
 }

@@ -1,5 +1,6 @@
 // The state of the game, and the things that a player can do to it.
-import ./floor { Floor }
+import ./evening { Evening }
+import ./floor { Couple }
 import ./invitations { party_for }
 import ./looks { Look, look_of }
 import ./night { first_night }
@@ -9,7 +10,7 @@ import ./wording
 pub type Tone = plain | glad | sorry
 pub data Remark { text: Text, tone: Tone }
 
-pub var floor = Floor(party_for(first_night))
+pub var evening = Evening(party_for(first_night))
 
 // The guests who are being introduced, of whom there are two at most.
 pub var chosen: List<Guest> = []
@@ -18,6 +19,7 @@ pub var typed = ""
 // The answer to the player's last move. It lasts until their next.
 var answer: Remark? = none
 
+pub live floor = @evening.floor
 pub live names = @floor.party.names
 pub live seating = @floor.party.seating()
 pub live looks: List<Look> = @names.map(name => look_of(name, @names.count(other => other < name)))
@@ -54,13 +56,22 @@ pub fn introduce() -> Bool {
     return false
   }
 
-  offered = copy @word
-  @floor.pair(first, second, offered) catch refusal {
-    @answer = Remark { text: wording.explain_refusal(refusal, offered, @names), tone: :sorry }
+  start_dance(Couple { first, second, word: @word })
+}
+
+// Returns false, and tells the player why, if the couple's word won't do.
+pub fn start_dance(couple: Couple) -> Bool {
+  @evening.pair(couple) catch refusal {
+    @answer = Remark { text: wording.explain_refusal(refusal, couple.word, @names), tone: :sorry }
     return false
   }
 
   clear_choice()
-  @answer = Remark { text: "{@names[first]} and {@names[second]} were both {offered} once.", tone: :glad }
+  @answer = Remark { text: wording.announce(couple, @names), tone: :glad }
   true
+}
+
+pub fn sit_down(couple: Couple) {
+  @evening.part(couple.first)
+  @answer = none
 }

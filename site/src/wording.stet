@@ -1,6 +1,10 @@
-// The sentences that the page works out, kept apart from the views so that they're easy to test.
-import ./floor { Refusal }
+// The sentences that the page works out.
+import ./floor { Couple, Refusal }
 import ./letters { places }
+
+pub fn announce(couple: Couple, names: [Text]) -> Text {
+  "{names[couple.first]} and {names[couple.second]} were both {couple.word} once."
+}
 
 pub fn explain_refusal(refusal: Refusal, word: Str, names: [Text]) -> Text {
   if not word.bytes.all(letter => letter is 'A'..='Z') { return "Use only the letters A to Z." }

@@ -1,0 +1,36 @@
+// The matches that the player has found, so that none has to be remembered or typed twice.
+import ./floor { Couple }
+import ./game
+
+pub view DanceCard() {
+  <section class="paper light" aria-labelledby="card-title">
+    <h2 id="card-title">"Your dance card"</h2>
+    if game.evening.card.is_empty() {
+      <p class="muted">
+        "Each couple that you find is penciled in here, in case you change your mind."
+      </p>
+    }
+    <ul>
+      for line, couple in game.evening.card key line { <CardLine couple={couple}/> }
+    </ul>
+  </section>
+}
+
+view CardLine(couple: Couple) {
+  live who = "{game.names[couple.first]} and {game.names[couple.second]}"
+  live is_dancing = game.evening.is_dancing(couple)
+  live action = if @is_dancing { "Sit down" } else { "Dance again" }
+
+  <li class="card-line" class.resting={not @is_dancing}>
+    <b>{couple.word}</b>
+    <span>{@who}</span>
+    <button
+      type="button"
+      class="small"
+      aria-label="{@action}: {@who}"
+      on.click={if @is_dancing { game.sit_down(couple) } else { _ = game.start_dance(couple) }}
+    >
+      {@action}
+    </button>
+  </li>
+}

@@ -1,0 +1,45 @@
+// A game in progress: the floor, and a dance card of every match that the player has found.
+import ./floor { Couple, Floor }
+import ./party { Guest, Party }
+
+pub type Evening { pub readonly floor: Floor, pub readonly card: List<Couple> = [] }
+  // Any couple on the card can be sent back to the floor.
+  claim every couple in @card { is_match(@floor.party, couple) }
+
+spec fn is_match(party: Party, couple: Couple) -> Bool {
+  couple.first < party.names.size
+    and couple.second < party.names.size
+    and couple.first != couple.second
+    and party.dictionary.is_childhood_word(
+      couple.word, party.names[couple.first], party.names[couple.second]
+    )
+}
+
+pub fn Evening.new(take party: Party) -> Evening { Evening { floor: Floor(party) } }
+
+// Pairs two guests and notes them on the card, which keeps the latest word for each couple.
+pub fn Evening.pair(edit self, take couple: Couple) {
+  require couple.first < @floor.dances.size and couple.second < @floor.dances.size
+  claim succeeds == old is_match(@floor.party, couple)
+
+  @floor.pair(couple.first, couple.second, couple.word)
+  if @card.find_where(noted => are_same_guests(noted, couple)) is some(line) {
+    @card[line] = couple
+  } else {
+    @card.push(couple)
+  }
+}
+
+fn are_same_guests(a: Couple, b: Couple) -> Bool {
+  (a.first, a.second) == (b.first, b.second) or (a.first, a.second) == (b.second, b.first)
+}
+
+pub fn Evening.part(edit self, guest: Guest) {
+  require guest < @floor.dances.size
+
+  @floor.part(guest)
+}
+
+pub fn Evening.is_dancing(self, couple: Couple) -> Bool {
+  @floor.partner_of(couple.first) == couple.second
+}
