@@ -1,8 +1,13 @@
-// A game in progress: the floor, and a dance card of every match that the player has found.
+// A game in progress: the floor, a dance card of every match that's been found, and the hints taken.
 import ./floor { Couple, Floor }
+import ./hints { Clue, Hint, next_to_settle }
 import ./party { Guest, Party }
 
-pub type Evening { pub readonly floor: Floor, pub readonly card: List<Couple> = [] }
+pub type Evening {
+  pub readonly floor: Floor,
+  pub readonly card: List<Couple> = [],
+  pub readonly hints: List<Hint> = [],
+}
   // Any couple on the card can be sent back to the floor.
   claim every couple in @card { is_match(@floor.party, couple) }
 
@@ -42,4 +47,20 @@ pub fn Evening.part(edit self, guest: Guest) {
 
 pub fn Evening.is_dancing(self, couple: Couple) -> Bool {
   @floor.partner_of(couple.first) == couple.second
+}
+
+// The fullest hint that's been given about the couple who are next to be settled.
+pub fn Evening.current_hint(self) -> Hint? {
+  guest = try next_to_settle(@floor)
+  @hints.last_where(hint => hint.guest == guest)
+}
+
+// Returns none if everyone is dancing, or if there's nothing more to tell.
+pub fn Evening.next_hint(self) -> Hint? {
+  guest = try next_to_settle(@floor)
+  Hint { guest, clue: try Clue.all.get(@hints.count(hint => hint.guest == guest)) }
+}
+
+pub fn Evening.take_hint(edit self) {
+  if @next_hint() is some(hint) { @hints.push(hint) }
 }

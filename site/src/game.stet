@@ -4,10 +4,10 @@ import ./floor { Couple }
 import ./invitations { party_for }
 import ./looks { Look, look_of }
 import ./night { first_night }
-import ./party { Guest }
+import ./party { Guest, true_partner }
 import ./wording
 
-pub type Tone = plain | glad | sorry
+pub type Tone = plain | hint | glad | sorry
 pub data Remark { text: Text, tone: Tone }
 
 pub var evening = Evening(party_for(first_night))
@@ -26,7 +26,17 @@ pub live looks: List<Look> = @names.map(name => look_of(name, @names.count(other
 pub live word = @typed.trim().upper_ascii()
 pub live couples = @floor.couples()
 pub live is_stuck = @floor.is_stuck()
-pub live remark = @answer else Remark { text: wording.prompt(@chosen.size), tone: :plain }
+pub live hint = @evening.current_hint()
+
+// A hint stays up until its couple is dancing, so it takes the place of the usual prompt.
+pub live remark = @answer else Remark {
+  text: if @hint is some(hint) {
+    wording.tell_hint(hint, @floor.party)
+  } else {
+    wording.prompt(@chosen.size)
+  },
+  tone: if @hint is none { :plain } else { :hint },
+}
 
 // A third guest takes the second one's place, so that one guest can be tried against each in turn.
 pub fn toggle(guest: Guest) {
@@ -74,4 +84,13 @@ pub fn start_dance(couple: Couple) -> Bool {
 pub fn sit_down(couple: Couple) {
   @evening.part(couple.first)
   @answer = none
+}
+
+// Takes a further hint if there is one, and picks the guests that it names.
+pub fn ask_for_hint() {
+  @evening.take_hint()
+  given = @evening.current_hint() else return
+  clear_choice()
+  @chosen.push(given.guest)
+  if given.clue != :guest { @chosen.push(true_partner(given.guest)) }
 }

@@ -11,6 +11,7 @@
 }
 
 .entry { display: flex; gap: 8px; width: 100%; max-width: 470px; margin: 0 auto }
+.entry button:not(.primary) { border-color: #ffffff38; background: none }
 .entry button { min-height: 44px; padding-inline: 16px; font-size: 1rem }
 
 input {
@@ -29,12 +30,14 @@ input::placeholder { color: var(--haze); font: italic 1rem var(--serif); letter-
 
 .remarks { min-height: 2.7em; font-size: 0.95rem; line-height: 1.35; text-align: center; text-wrap: balance }
 .remarks p { max-width: none; margin: 0 }
+.hint-news { color: #9fe0d8 }
 .glad-news { color: var(--gold) }
 .sorry-news, .stuck { color: var(--rose) }
 
 /* The form stays in reach while the player scrolls through the guests. */
 @media (max-width: 999px) {
   .introduction { gap: 6px; padding: 8px 8px 6px }
+  .entry button { padding-inline: 10px }
   .remarks { font-size: 0.85rem }
 }
 

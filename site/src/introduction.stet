@@ -1,4 +1,5 @@
 // The form in which two guests are introduced.
+import icons { Icon }
 import ./comparison { Comparison }
 import ./game
 
@@ -21,6 +22,7 @@ pub view Introduction() {
         on.input={game.set_typed(value)}
       />
       <button class="primary">"Dance"</button>
+      <button type="button" on.click={game.ask_for_hint()}><Icon name={icons.lightbulb}/>"Hint"</button>
     </div>
     <div class="remarks" role="status">
       <p class="remark {game.remark.tone.name}-news">{game.remark.text}</p>

@@ -1,6 +1,8 @@
 // The sentences that the page works out.
 import ./floor { Couple, Refusal }
+import ./hints { Hint }
 import ./letters { places }
+import ./party { Party, true_partner }
 
 pub fn announce(couple: Couple, names: [Text]) -> Text {
   "{names[couple.first]} and {names[couple.second]} were both {couple.word} once."
@@ -33,4 +35,20 @@ pub fn prompt(chosen_count: Int) -> Text {
     1 => "Now pick a partner, from either side of the hall."
     else => "Type a word of four letters or more that's hidden, in order, in both."
   }
+}
+
+pub fn tell_hint(hint: Hint, party: Party) -> Text {
+  (name, partner) = (party.names[hint.guest], party.names[true_partner(hint.guest)])
+  word = party.dictionary.shared_word(name, partner) else panic("true partners share a word")
+  match hint.clue {
+    :guest if hint.guest == 0 => "Only one guest in the hall shares a word with {name}."
+    :guest => "Apart from couples who are already right, only one guest shares a word with {name}."
+    :partner => "{name} is waiting for {partner}."
+    :outline => "{name} and {partner} remember {outline(word)}."
+    :word => "{name} and {partner} remember {word}."
+  }
+}
+
+fn outline(word: Str) -> Text {
+  "a word of {word.size} letters that starts with {word[..1]} and ends with {word[word.size - 1..]}"
 }
