@@ -1,22 +1,29 @@
+import widgets/tabs
 import ./ballroom { Ballroom }
 import ./chairs { Chairs }
 import ./dance_card { DanceCard }
 import ./game
 import ./introduction { Introduction }
+import ./program { Program }
 
 view Page() {
-  live half = game.seating.size / 2
-
   <main class="reunion dark" on.keydown.escape={game.clear_choice()}>
     <header class="masthead">
       <h1>"The Reunion " <em>"of"</em> " Long Words"</h1>
+      <Program/>
     </header>
-    <div class="hall">
-      <Chairs class="left-wall" aria-label="Guests on the left" guests={game.seating[..@half]}/>
-      <Chairs class="right-wall" aria-label="Guests on the right" guests={game.seating[@half..]}/>
-      <Ballroom/>
-      <Introduction/>
-    </div>
-    <div class="papers"><DanceCard/></div>
+    <tabs.Panel id="occasions"><Hall key={game.night.code()}/></tabs.Panel>
   </main>
+}
+
+view Hall() {
+  live half = game.seating.size / 2
+
+  <div class="hall">
+    <Ballroom/>
+    <Chairs class="left-wall" aria-label="Guests on the left" guests={game.seating[..@half]}/>
+    <Chairs class="right-wall" aria-label="Guests on the right" guests={game.seating[@half..]}/>
+    <Introduction/>
+  </div>
+  <div class="papers"><DanceCard/></div>
 }

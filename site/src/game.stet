@@ -1,16 +1,18 @@
 // The state of the game, and the things that a player can do to it.
+import router
 import ./evening { Evening }
 import ./floor { Couple }
 import ./invitations { party_for }
 import ./looks { Look, look_of }
-import ./night { first_night }
+import ./night { Night, Occasion, first_night }
 import ./party { Guest, true_partner }
 import ./wording
 
 pub type Tone = plain | hint | glad | sorry
 pub data Remark { text: Text, tone: Tone }
 
-pub var evening = Evening(party_for(first_night))
+pub var night = Night.from_code(router.query("night") else "") else first_night
+pub var evening = Evening(party_for(@night))
 
 // The guests who are being introduced, of whom there are two at most.
 pub var chosen: List<Guest> = []
@@ -36,6 +38,18 @@ pub live remark = @answer else Remark {
     wording.prompt(@chosen.size)
   },
   tone: if @hint is none { :plain } else { :hint },
+}
+
+// The address follows the night, so that it can be sent to a friend.
+pub fn open(next: Night) {
+  clear_choice()
+  @night = next
+  @evening = Evening(party_for(next))
+  router.replace("?night={next.code()}")
+}
+
+pub fn open_occasion(occasion: Occasion) {
+  if occasion != @night.occasion { open(Night { occasion, number: 1 }) }
 }
 
 // A third guest takes the second one's place, so that one guest can be tried against each in turn.

@@ -1,0 +1,36 @@
+import test_tabs { css, open_tab }
+import ./app { chosen, dancing, introduce }
+
+with test_tabs
+
+test "each occasion has as many guests as its tab says" {
+  (title, count) = each(("Rehearsal", 4), ("Tea dance", 6), ("Supper dance", 8), ("Grand ball", 12))
+  tab = open_tab("/?night=tea-9")
+  tab.click(css("[role=tab]", showing: title))
+  expect tab.texts(css("[role=tab][aria-selected=true] small")) == ["{count} guests"]
+  expect tab.count(css(".guest")) == count
+}
+
+test "a night's address brings a friend the same guests" {
+  tab = open_tab("/?night=supper-100")
+  tab.click("Next night")
+  expect tab.is_visible("Night 1") and tab.address() == "/?night=supper-1"
+  friend = open_tab(tab.address(), browser: "phone")
+  expect friend.texts(css(".guest .name")) == tab.texts(css(".guest .name"))
+}
+
+test "an address that names no night opens the first" {
+  expect open_tab("/?night=tea-999").is_visible("PLANET")
+}
+
+test "a half-made introduction doesn't follow the player to a smaller party" {
+  tab = open_tab("/?night=ball-1")
+  for name in tab.texts(css(".guest .name"))[10..] { tab.click(name) }
+  tab.type("Childhood word", "pan")
+  tab.click(css("[role=tab]", showing: "Rehearsal"))
+  expect chosen(tab).is_empty() and tab.value("Childhood word") == ""
+
+  introduce(tab, "PLANET", "PAINTER", "pant")
+  tab.click(css("[role=tab]", showing: "Rehearsal"))
+  expect dancing(tab).size == 2
+}
