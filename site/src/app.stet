@@ -1,3 +1,4 @@
+import widgets/dialog
 import widgets/tabs
 import ./ballroom { Ballroom }
 import ./chairs { Chairs }
@@ -13,6 +14,7 @@ view Page() {
       <Program/>
     </header>
     <tabs.Panel id="occasions"><Hall key={game.night.code()}/></tabs.Panel>
+    <dialog.ConfirmDialog/>
   </main>
 }
 

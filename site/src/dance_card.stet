@@ -1,4 +1,5 @@
 // The matches that the player has found, so that none has to be remembered or typed twice.
+import widgets/dialog
 import ./floor { Couple }
 import ./game
 
@@ -13,7 +14,17 @@ pub view DanceCard() {
     <ul>
       for line, couple in game.evening.card key line { <CardLine couple={couple}/> }
     </ul>
+    if not game.evening.card.is_empty() {
+      <footer><button type="button" class="link" on.click={await ask_to_start_over()}>"Start this night over"</button></footer>
+    }
   </section>
+}
+
+fn ask_to_start_over() {
+  detail = "Everyone sits down, and tonight's card and hints are erased."
+  if await dialog.confirm("Start this night over?", detail: detail, accept: "Start over", is_destructive: true) {
+    game.start_over()
+  }
 }
 
 view CardLine(couple: Couple) {

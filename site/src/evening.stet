@@ -55,12 +55,12 @@ pub fn Evening.current_hint(self) -> Hint? {
   @hints.last_where(hint => hint.guest == guest)
 }
 
-// Returns none if everyone is dancing, or if there's nothing more to tell.
-pub fn Evening.next_hint(self) -> Hint? {
-  guest = try next_to_settle(@floor)
-  Hint { guest, clue: try Clue.all.get(@hints.count(hint => hint.guest == guest)) }
+pub fn Evening.take_hint(edit self) {
+  if next_to_settle(@floor) is some(guest) { @take_hint_about(guest) }
 }
 
-pub fn Evening.take_hint(edit self) {
-  if @next_hint() is some(hint) { @hints.push(hint) }
+// Does nothing once the word itself has been given away.
+pub fn Evening.take_hint_about(edit self, guest: Guest) {
+  clue = Clue.all.get(@hints.count(hint => hint.guest == guest)) else return
+  @hints.push(Hint { guest, clue })
 }

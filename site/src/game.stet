@@ -1,18 +1,22 @@
 // The state of the game, and the things that a player can do to it.
 import router
+import storage
+import ./diary { Diary }
 import ./evening { Evening }
 import ./floor { Couple }
 import ./invitations { party_for }
 import ./looks { Look, look_of }
-import ./night { Night, Occasion, first_night }
+import ./night { Night, Occasion }
 import ./party { Guest, true_partner }
 import ./wording
 
 pub type Tone = plain | hint | glad | sorry
 pub data Remark { text: Text, tone: Tone }
 
-pub var night = Night.from_code(router.query("night") else "") else first_night
-pub var evening = Evening(party_for(@night))
+live diary = storage.slot("reunion", Diary {}, on.outside_change: read_diary())
+
+pub var night = Night.from_code(router.query("night") else "") else @diary.value.latest_night()
+pub var evening = @diary.value.evening_of(@night)
 
 // The guests who are being introduced, of whom there are two at most.
 pub var chosen: List<Guest> = []
@@ -44,12 +48,19 @@ pub live remark = @answer else Remark {
 pub fn open(next: Night) {
   clear_choice()
   @night = next
-  @evening = Evening(party_for(next))
+  read_diary()
+  write_diary()
   router.replace("?night={next.code()}")
 }
 
 pub fn open_occasion(occasion: Occasion) {
-  if occasion != @night.occasion { open(Night { occasion, number: 1 }) }
+  if occasion != @night.occasion { open(@diary.value.latest_night_of(occasion)) }
+}
+
+pub fn start_over() {
+  clear_choice()
+  @evening = Evening(party_for(@night))
+  write_diary()
 }
 
 // A third guest takes the second one's place, so that one guest can be tried against each in turn.
@@ -90,6 +101,7 @@ pub fn start_dance(couple: Couple) -> Bool {
     return false
   }
 
+  write_diary()
   clear_choice()
   @answer = Remark { text: wording.announce(couple, @names), tone: :glad }
   true
@@ -97,14 +109,26 @@ pub fn start_dance(couple: Couple) -> Bool {
 
 pub fn sit_down(couple: Couple) {
   @evening.part(couple.first)
+  write_diary()
   @answer = none
 }
 
 // Takes a further hint if there is one, and picks the guests that it names.
 pub fn ask_for_hint() {
   @evening.take_hint()
+  write_diary()
   given = @evening.current_hint() else return
   clear_choice()
   @chosen.push(given.guest)
   if given.clue != :guest { @chosen.push(true_partner(given.guest)) }
+}
+
+fn read_diary() {
+  @evening = @diary.value.evening_of(@night)
+  @answer = none
+}
+
+fn write_diary() {
+  (tonight, so_far) = (@night, @evening)
+  @diary.change(it => it.write(tonight, so_far))
 }

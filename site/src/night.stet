@@ -10,12 +10,12 @@ pub table Occasion | title: Str     | guest_count: Int | max_name_size: Int {
   ball             | "Grand ball"   | 12               | 12
 }
 
-Occasion is Json
+pub Occasion is Json
 
 pub type NightNumber = Int where 1 <= it <= nights_per_occasion
 
 pub data Night { occasion: Occasion, number: NightNumber }
-Night is Json
+pub Night is Json
 
 pub const first_night = Night { occasion: :rehearsal, number: 1 }
 

@@ -1,0 +1,105 @@
+import test_tabs { css, open_tab, wait }
+import ./app { dancing, introduce, remark }
+
+type Seat = Size where it < 6
+type Move = pair(Seat, Seat) | part(Seat) | hint
+
+test "an evening reads back as it was left, whatever was played" (moves: List<Move>) {
+  set_time_limit(2m)
+  night = Night { occasion: :tea, number: 1 }
+  var evening = Diary {}.evening_of(night)
+  party = copy evening.floor.party
+  for move in moves {
+    match move {
+      :pair(first, second) => {
+        word = party.dictionary.shared_word(party.names[first], party.names[second]) else continue
+        if first != second { evening.pair(Couple { first, second, word }) }
+      }
+      :part(guest) => evening.part(guest)
+      :hint => evening.take_hint()
+    }
+  }
+
+  var diary = Diary {}
+  diary.write(night, evening)
+  restored = diary.evening_of(night)
+  expect restored.floor.dances == evening.floor.dances
+  expect restored.card == evening.card and restored.hints == evening.hints
+}
+
+test "a forged entry can't break a rule" {
+  matches: List<Match> = [
+    Match { first: "PLANET", second: "CLARINET", word: "LANE", is_dancing: true },
+    Match { first: "PLANET", second: "PAINTER", word: "PANT", is_dancing: true },
+    Match { first: "CHARIOT", second: "CLARINET", word: "CAT", is_dancing: true },
+    Match { first: "CHARIOT", second: "CHARIOT", word: "CART", is_dancing: true },
+    Match { first: "CHARIOT", second: "CARPET", word: "CART", is_dancing: true },
+  ]
+
+  diary = Diary { entries: [Entry { night: first_night, matches, hinted: ["NOBODY"] }] }
+  evening = diary.evening_of(first_night)
+  expect evening.floor.couples().map(couple => copy couple.word) == ["PANT"]
+  expect evening.card.size == 2 and evening.hints.is_empty()
+}
+
+test "a reload keeps the dancers, the card and the hint" with test_tabs {
+  tab = open_tab("/")
+  introduce(tab, "PLANET", "CLARINET", "lane")
+  introduce(tab, "PLANET", "PAINTER", "pant")
+  tab.reload()
+  expect dancing(tab) == ["PAINTER", "PLANET"]
+  expect tab.texts(css(".card-line b")) == ["LANE", "PANT"]
+  tab.click("Hint")
+  tab.reload()
+  expect remark(tab) == "Only one guest in the hall shares a word with CHARIOT."
+  tab.click("Sit down: PLANET and PAINTER")
+  tab.reload()
+  expect dancing(tab).is_empty()
+}
+
+test "the page, and each occasion, opens at the night last visited" with test_tabs {
+  tab = open_tab("/?night=tea-6")
+  tab.click("Next night")
+  tab.visit("/")
+  expect tab.is_visible("Night 7")
+  tab.click(css("[role=tab]", showing: "Rehearsal"))
+  expect tab.is_visible("Night 1")
+  tab.click(css("[role=tab]", showing: "Tea dance"))
+  expect tab.is_visible("Night 7")
+}
+
+test "two tabs play one evening, and don't erase each other's nights" with test_tabs {
+  (first, second, third) = (open_tab("/"), open_tab("/"), open_tab("/?night=tea-1"))
+  second.click("CLARINET")
+  second.click("PLANET")
+  second.type("Childhood word", "lane")
+  introduce(first, "PLANET", "PAINTER", "pant")
+  third.click("Hint")
+  second.click("Dance")
+  wait(1s)
+  expect dancing(first) == ["CLARINET", "PLANET"]
+  expect first.texts(css(".card-line b")) == ["PANT", "LANE"]
+  third.reload()
+  expect remark(third).starts_with("Only one guest")
+}
+
+test "the game can be played when nothing can be read or saved" with test_tabs {
+  tab = open_tab("/")
+  tab.store(:local, "reunion", "not a diary")
+  tab.reload()
+  tab.set_storage_full(true)
+  introduce(tab, "PLANET", "PAINTER", "pant")
+  expect dancing(tab) == ["PAINTER", "PLANET"]
+}
+
+test "starting over asks first" with test_tabs {
+  tab = open_tab("/")
+  introduce(tab, "PLANET", "PAINTER", "pant")
+  tab.click("Start this night over")
+  tab.click("Cancel")
+  expect dancing(tab).size == 2
+  tab.click("Start this night over")
+  tab.click("Start over")
+  tab.reload()
+  expect dancing(tab).is_empty() and tab.count(css(".card-line")) == 0
+}
