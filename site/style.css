@@ -19,6 +19,8 @@ body {
   color: var(--cream);
 }
 
+h2 { font-family: var(--serif); letter-spacing: 0 }
+
 .reunion { display: grid; gap: 12px; max-width: 1320px; margin: 0 auto; padding: 14px 20px 48px; background: none }
 
 .masthead { display: flex; flex-wrap: wrap; align-items: center; justify-content: space-between; gap: 8px 20px }
@@ -29,17 +31,34 @@ body {
   display: grid;
   grid-template:
     "left ballroom right" auto
-    "left introduction right" 1fr / 290px minmax(0, 1fr) 290px;
+    "left desk right" 1fr / 290px minmax(0, 1fr) 290px;
   gap: 12px 18px;
 }
 
 .left-wall { grid-area: left }
 .right-wall { grid-area: right }
 
-.papers { display: flex; flex-wrap: wrap; align-items: start; justify-content: center; gap: 18px; margin-top: 8px }
+/* The panel under the ballroom, which holds the form and then the finale. */
+.desk {
+  grid-area: desk;
+  display: grid;
+  align-content: center;
+  gap: 10px;
+  max-width: none;
+  padding: 14px 16px 12px;
+  border: 1px solid #f5c66238;
+  border-radius: 16px;
+  background: #2f1b3b;
+}
+
+.desk button:not(.primary) { border: 1px solid #ffffff38; background: none }
+.desk button:not(.primary, :disabled):hover { background: #ffffff14 }
+
+.papers { display: flex; flex-wrap: wrap; align-items: start; justify-content: center; gap: 18px; margin-top: 18px }
 
 .paper {
-  flex: 0 1 624px;
+  flex: 1 1 440px;
+  max-width: 624px;
   min-width: 0;
   padding: 18px 22px;
   border-radius: 6px;
@@ -54,9 +73,15 @@ body {
 
 @media (max-width: 999px) {
   .reunion { max-width: 680px; padding: 10px 8px 32px }
+  .desk { gap: 6px; padding: 8px 8px 6px }
 
   .hall {
-    grid-template: "ballroom ballroom" "left right" "introduction introduction" / minmax(0, 1fr) minmax(0, 1fr);
+    grid-template: "ballroom ballroom" "left right" "desk desk" / minmax(0, 1fr) minmax(0, 1fr);
     gap: 8px 6px;
   }
+}
+
+/* The form stays in reach while the player scrolls through the guests. */
+@media (max-width: 999px) and (min-height: 560px) {
+  .desk { position: sticky; bottom: 0; box-shadow: 0 -6px 18px #0007 }
 }

@@ -1,8 +1,10 @@
 import widgets/dialog
 import widgets/tabs
+import widgets/toasts
 import ./ballroom { Ballroom }
 import ./chairs { Chairs }
 import ./dance_card { DanceCard }
+import ./finale { Explanation, Finale }
 import ./game
 import ./introduction { Introduction }
 import ./program { Program }
@@ -15,6 +17,7 @@ view Page() {
     </header>
     <tabs.Panel id="occasions"><Hall key={game.night.code()}/></tabs.Panel>
     <dialog.ConfirmDialog/>
+    <toasts.ToastList/>
   </main>
 }
 
@@ -25,7 +28,10 @@ view Hall() {
     <Ballroom/>
     <Chairs class="left-wall" aria-label="Guests on the left" guests={game.seating[..@half]}/>
     <Chairs class="right-wall" aria-label="Guests on the right" guests={game.seating[@half..]}/>
-    <Introduction/>
+    if game.is_won and game.chosen.is_empty() { <Finale/> } else { <Introduction/> }
   </div>
-  <div class="papers"><DanceCard/></div>
+  <div class="papers">
+    if game.is_won { <Explanation/> }
+    <DanceCard/>
+  </div>
 }

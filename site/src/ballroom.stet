@@ -40,7 +40,28 @@ pub view Ballroom() {
         <DancingCouple couple={couple}/>
       </g>
     }
+    if game.is_won { <Confetti/> }
   </svg>
+}
+
+// The guests' own letters come down in their colors. The odd multipliers scatter them.
+view Confetti() {
+  <g class="confetti">
+    for guest, name in game.names key name {
+      for at in 0..name.size by 1 + game.names.size / 6 {
+        piece = guest * 13 + at
+        <text
+          x={10 + piece * 271 % 620}
+          y="-12"
+          style.fill={game.looks[guest].cloth}
+          style.animation-delay="{2000 + piece * 977 % 7000}ms"
+          style.animation-duration="{6000 + piece * 613 % 3000}ms"
+        >
+          {name[at..at + 1]}
+        </text>
+      }
+    }
+  </g>
 }
 
 view DancingCouple(couple: Couple) {

@@ -13,7 +13,8 @@ ul { margin: 0; padding: 0; list-style: none }
 .card-line b { color: #8e2f48; font: 700 1.15rem var(--serif); letter-spacing: 0.04em }
 .card-line span { font-size: 0.85rem }
 .card-line.resting b { color: #75656b; font-weight: 400 }
-.card-line button { min-width: 6.6rem; border-color: #8e2f4866; background: none }
+.card-line button { min-width: 6.6rem; border: 1px solid #8e2f4866; background: none }
+.card-line button:hover { background: #8e2f4814 }
 
 footer { padding-top: 6px; text-align: center }
 footer button { color: #8e2f48 }

@@ -31,6 +31,7 @@ pub live seating = @floor.party.seating()
 pub live looks: List<Look> = @names.map(name => look_of(name, @names.count(other => other < name)))
 pub live word = @typed.trim().upper_ascii()
 pub live couples = @floor.couples()
+pub live is_won = @floor.is_full()
 pub live is_stuck = @floor.is_stuck()
 pub live hint = @evening.current_hint()
 

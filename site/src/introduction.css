@@ -1,17 +1,4 @@
-.introduction {
-  grid-area: introduction;
-  align-self: start;
-  display: grid;
-  gap: 10px;
-  max-width: none;
-  padding: 14px 16px 12px;
-  border: 1px solid #f5c66238;
-  border-radius: 16px;
-  background: #2f1b3b;
-}
-
 .entry { display: flex; gap: 8px; width: 100%; max-width: 470px; margin: 0 auto }
-.entry button:not(.primary) { border-color: #ffffff38; background: none }
 .entry button { min-height: 44px; padding-inline: 16px; font-size: 1rem }
 
 input {
@@ -34,13 +21,7 @@ input::placeholder { color: var(--haze); font: italic 1rem var(--serif); letter-
 .glad-news { color: var(--gold) }
 .sorry-news, .stuck { color: var(--rose) }
 
-/* The form stays in reach while the player scrolls through the guests. */
 @media (max-width: 999px) {
-  .introduction { gap: 6px; padding: 8px 8px 6px }
   .entry button { padding-inline: 10px }
   .remarks { font-size: 0.85rem }
-}
-
-@media (max-width: 999px) and (min-height: 560px) {
-  .introduction { position: sticky; bottom: 0; box-shadow: 0 -6px 18px #0007 }
 }

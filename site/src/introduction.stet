@@ -6,7 +6,7 @@ import ./game
 pub view Introduction() {
   live chosen_names = game.chosen.map(guest => copy game.names[guest])
 
-  <form class="introduction" aria-label="Introduce two guests" on.submit={submit()}>
+  <form class="introduction desk" aria-label="Introduce two guests" on.submit={submit()}>
     <Comparison first={@chosen_names.get(0)} second={@chosen_names.get(1)} word={game.word}/>
     <div class="entry">
       <input
@@ -22,7 +22,7 @@ pub view Introduction() {
         on.input={game.set_typed(value)}
       />
       <button class="primary">"Dance"</button>
-      <button type="button" on.click={game.ask_for_hint()}><Icon name={icons.lightbulb}/>"Hint"</button>
+      <button type="button" disabled={game.is_won} on.click={game.ask_for_hint()}><Icon name={icons.lightbulb}/>"Hint"</button>
     </div>
     <div class="remarks" role="status">
       <p class="remark {game.remark.tone.name}-news">{game.remark.text}</p>
@@ -35,5 +35,7 @@ pub view Introduction() {
 
 // On a small screen the dance floor may be out of sight, and the player shouldn't miss the dance.
 fn submit() {
-  if game.introduce() { Window.scroll_into_view("ballroom") }
+  if not game.introduce() { return }
+  if game.is_won { Window.focus("finale-title") }
+  Window.scroll_into_view("ballroom")
 }

@@ -1,8 +1,9 @@
 // The sentences that the page works out.
+import ./evening { Evening }
 import ./floor { Couple, Refusal }
 import ./hints { Hint }
 import ./letters { places }
-import ./party { Party, true_partner }
+import ./party { Guest, Party, true_partner }
 
 pub fn announce(couple: Couple, names: [Text]) -> Text {
   "{names[couple.first]} and {names[couple.second]} were both {couple.word} once."
@@ -52,3 +53,34 @@ pub fn tell_hint(hint: Hint, party: Party) -> Text {
 fn outline(word: Str) -> Text {
   "a word of {word.size} letters that starts with {word[..1]} and ends with {word[word.size - 1..]}"
 }
+
+pub fn sum_up(evening: Evening) -> Text {
+  couples = count_of(evening.floor.dances.size / 2, "couple", "couples")
+  false_leads = evening.card.count(couple => couple.second != true_partner(couple.first))
+  followed = count_of(false_leads, "false lead", "false leads")
+  "You reunited {couples}, with {followed} and {count_of(evening.hints.size, "hint", "hints")}."
+}
+
+fn count_of(count: Int, one: Str, several: Str) -> Text {
+  if count == 0 { "no {several}" } else { count.with_noun(one, several) }
+}
+
+// Names the guests later in the party whom this one could also have danced with.
+pub fn old_flames(party: Party, guest: Guest) -> Text? {
+  name = party.names[guest]
+  var flames = List<Text>()
+  for other in party.names[guest + 1..] {
+    if party.dictionary.shared_word(name, other) is some(word) {
+      flames.push("{word} with {other}")
+    }
+  }
+
+  if flames.is_empty() { none } else { "{name} also shares {list_of(flames)}." }
+}
+
+fn list_of(items: [Text]) -> Text {
+  if items.size < 2 { return items.join("") }
+  "{items[..items.size - 1].join(", ")} and {items[items.size - 1]}"
+}
+
+expect list_of(["A", "B", "C"]) == "A, B and C"

@@ -1,0 +1,10 @@
+.finale { justify-items: center; text-align: center }
+.finale h2 { margin: 4px 0 0; outline: none; color: var(--gold); font-size: clamp(1.4rem, 5vw, 2.1rem); font-style: italic }
+.finale p { margin: 0 }
+.finale .row { justify-content: center; margin-block: 4px 8px }
+.finale button { min-height: 42px; padding-inline: 14px }
+
+ol { margin: 0; padding-inline-start: 1.4em }
+li { margin: 0; padding: 5px 0 }
+li b { color: #8e2f48; font-family: var(--serif); letter-spacing: 0.03em }
+.flames { display: block; color: #6b5a61; font-size: 0.8rem }
