@@ -6,6 +6,7 @@ import ./chairs { Chairs }
 import ./dance_card { DanceCard }
 import ./finale { Explanation, Finale }
 import ./game
+import ./help { HelpButton }
 import ./introduction { Introduction }
 import ./program { Program }
 
@@ -14,6 +15,7 @@ view Page() {
     <header class="masthead">
       <h1>"The Reunion " <em>"of"</em> " Long Words"</h1>
       <Program/>
+      <div class="row"><HelpButton/></div>
     </header>
     <tabs.Panel id="occasions"><Hall key={game.night.code()}/></tabs.Panel>
     <dialog.ConfirmDialog/>
