@@ -8,6 +8,7 @@ import ./finale { Explanation, Finale }
 import ./game
 import ./help { HelpButton }
 import ./introduction { Introduction }
+import ./music { MusicButton }
 import ./program { Program }
 
 view Page() {
@@ -15,7 +16,7 @@ view Page() {
     <header class="masthead">
       <h1>"The Reunion " <em>"of"</em> " Long Words"</h1>
       <Program/>
-      <div class="row"><HelpButton/></div>
+      <div class="row"><MusicButton/><HelpButton/></div>
     </header>
     <tabs.Panel id="occasions"><Hall key={game.night.code()}/></tabs.Panel>
     <dialog.ConfirmDialog/>
