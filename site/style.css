@@ -21,7 +21,7 @@ body {
 
 h2 { font-family: var(--serif); letter-spacing: 0 }
 
-.reunion { display: grid; gap: 12px; max-width: 1320px; margin: 0 auto; padding: 14px 20px 48px; background: none }
+.reunion { display: grid; grid-template-columns: minmax(0, 1fr); gap: 12px; max-width: 1320px; margin: 0 auto; padding: 14px 20px 48px; background: none }
 
 .masthead { display: flex; flex-wrap: wrap; align-items: center; justify-content: space-between; gap: 8px 20px }
 .masthead h1 { margin: 0; color: var(--gold); font-size: clamp(1.15rem, 5.2vw, 1.8rem); letter-spacing: 0 }
@@ -31,7 +31,7 @@ h2 { font-family: var(--serif); letter-spacing: 0 }
   display: grid;
   grid-template:
     "left ballroom right" auto
-    "left desk right" 1fr / 290px minmax(0, 1fr) 290px;
+    "left desk right" 1fr / clamp(255px, 23vw, 290px) minmax(0, 1fr) clamp(255px, 23vw, 290px);
   gap: 12px 18px;
 }
 
@@ -73,6 +73,8 @@ h2 { font-family: var(--serif); letter-spacing: 0 }
 
 @media (max-width: 999px) {
   .reunion { max-width: 680px; padding: 10px 8px 32px }
+  .masthead { gap: 2px 0 }
+  .masthead .row { gap: 0 }
   .desk { gap: 6px; padding: 8px 8px 6px }
 
   .hall {

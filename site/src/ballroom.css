@@ -7,17 +7,23 @@ svg {
   scroll-margin: 8px;
 }
 
+/* In a short window the top of the wall is cropped, so that the form stays in sight. */
+@media (min-width: 1000px) { svg { max-height: max(270px, 100dvh - 335px) } }
+@media (max-width: 999px) { svg { max-height: max(46vw, 30dvh) } }
+
 text { fill: var(--cream); font-family: var(--serif); text-anchor: middle }
 .caption { font-size: 22px; font-style: italic }
 
-.kept, .extra { stroke: #3a1c26; stroke-width: 3.5; stroke-linejoin: round; paint-order: stroke; font-weight: 700 }
-.kept { fill: #ffdc85; font-size: 20px }
-.extra { font-size: 16px; opacity: 0 }
+.kept, .extra { font-size: 16px; font-weight: 700 }
+.kept { fill: var(--night) }
+.extra { opacity: 0 }
+.toy-block { stroke: var(--cream); stroke-width: 1 }
 .confetti text { font-size: 17px; font-weight: 700; transform-box: fill-box; transform-origin: center }
 
 @media (prefers-reduced-motion: no-preference) {
   .couple { transition: translate 0.9s ease-in-out, scale 0.9s ease-in-out; animation: arrive 0.4s }
   .kept { animation: close-up 0.9s 1.7s ease-in-out backwards }
+  .toy-block { animation: arrive 0.5s 2.1s backwards }
   .extra { animation: drift-away 1.1s ease-in backwards }
   .confetti text { animation: fall 7s linear infinite }
   .swaying { animation: sway 1.2s 2.4s ease-in-out infinite }
@@ -26,7 +32,7 @@ text { fill: var(--cream); font-family: var(--serif); text-anchor: middle }
 
 @keyframes arrive { from { opacity: 0 } }
 @keyframes fall { 70% { opacity: 1 } to { translate: 24px 400px; rotate: 400deg; opacity: 0 } }
-@keyframes close-up { from { translate: var(--start); font-size: 16px } }
+@keyframes close-up { from { translate: var(--start) } 0%, 60% { fill: #ffdc85 } }
 @keyframes drift-away { from { opacity: 1 } to { translate: 0 -22px } }
 
 @keyframes sway {

@@ -6,7 +6,7 @@ import ./letters { places }
 import ./scenery { Scenery }
 
 const name_step = 14
-const word_step = 17
+const word_step = 20
 
 data Spot { x: Int, y: Int, scale: F64 }
 
@@ -16,8 +16,8 @@ fn spot_for(position: Int, count: Int) -> Spot {
   if count <= 2 { return Spot { x, y: 318, scale: 1.65 } }
 
   is_at_back = position % 2 == 1
-  scale = if count <= 4 { 1.35 } else { 1.12 }
-  if is_at_back { Spot { x, y: 258, scale: scale * 0.92 } } else { Spot { x, y: 342, scale } }
+  scale = if count <= 4 { 1.35 } else { 1.06 }
+  if is_at_back { Spot { x, y: 250, scale: scale * 0.92 } } else { Spot { x, y: 348, scale } }
 }
 
 pub view Ballroom() {
@@ -27,7 +27,13 @@ pub view Ballroom() {
     "Dancing: {game.couples.map(couple => copy couple.word).join(", ")}"
   }
 
-  <svg id="ballroom" viewBox="0 0 640 400" role="img" aria-label={@description}>
+  <svg
+    id="ballroom"
+    viewBox="0 0 640 400"
+    preserveAspectRatio="xMidYMax slice"
+    role="img"
+    aria-label={@description}
+  >
     <Scenery/>
     if game.couples.is_empty() {
       <text class="caption" x="320" y="286">"Eighty years, and so many letters."</text>
@@ -75,11 +81,16 @@ view DancingCouple(couple: Couple) {
       <g transform="translate(19 0) scale(-1 1)"><Dancer look={game.looks[couple.second]}/></g>
     </g>
   </g>
+  for position in 0..couple.word.size {
+    x = centered(position, couple.word.size, word_step)
+    fill = game.looks[if position % 2 == 0 { couple.first } else { couple.second }].cloth
+    <rect class="toy-block" x={x - 9} y="11" width="18" height="19" rx="3" fill={fill}/>
+  }
   <FadingName name={game.names[couple.first]} word={couple.word} y={17}/>
   <FadingName name={game.names[couple.second]} word={couple.word} y={35}/>
 }
 
-// A name whose extra letters drift away, while the rest close up into the childhood word. Both of a
+// A name whose extra letters drift away, while the rest close up onto the toy blocks. Both of a
 // couple's names end in the same place.
 view FadingName(name: Str, word: Str, y: Int) {
   live kept = places(name, word)

@@ -27,11 +27,11 @@ li:nth-child(3n) { --offbeat: -1.2s }
 .card-text { display: grid }
 small { color: var(--haze); font-size: 0.75rem; line-height: 1.2; white-space: nowrap }
 
-.name { font: 700 1.2rem / 1.3 var(--serif); letter-spacing: 0.05em; white-space: nowrap }
+.name { font: 700 clamp(1rem, 1.5vw, 1.2rem) / 1.3 var(--serif); letter-spacing: 0.05em; white-space: nowrap }
 .name span { transition: color 0.2s, opacity 0.9s }
 .name .marked { color: var(--gold); text-decoration: underline 2px; text-underline-offset: 0.14em }
 .dancing:not(.carrier) .name .marked { color: var(--rose); text-decoration: none }
-.dancing:not(.carrier) .name span:not(.marked) { opacity: 0.42 }
+.dancing:not(.carrier) .name span:not(.marked) { opacity: 0.5 }
 
 @media (min-width: 1000px) {
   .roomy { gap: 12px }
@@ -41,7 +41,14 @@ small { color: var(--haze); font-size: 0.75rem; line-height: 1.2; white-space: n
   .roomy .name { font-size: 1.5rem }
 }
 
+@media (min-width: 1000px) and (max-height: 720px) {
+  .guest { grid-template-columns: 46px 1fr }
+  .roomy .portrait { width: 64px }
+}
+
 @media (max-width: 999px) {
+  /* The keyboard's focus shouldn't end up behind the form. */
+  .guest { scroll-margin-bottom: 240px }
   .chairs { align-content: start }
   .guest { grid-template-columns: clamp(26px, 8vw, 44px) 1fr; gap: 0 5px; padding: 3px 5px; border-radius: 10px }
   .name { font-size: clamp(0.7rem, 3.5vw, 1.2rem); letter-spacing: 0.02em }

@@ -40,7 +40,9 @@ view Name(name: Str, word: Str) {
   live marked = places(name, word)
 
   <span class="name">
-    for at in 0..name.size { <span class.marked={@marked.has(at)}>{name[at..at + 1]}</span> }
+    for at in 0..name.size {
+      <span class.marked={@marked.has(at)}>{name[at..at + 1]}</span>
+    }
   </span>
 }
 

@@ -25,7 +25,11 @@ fn tile_x(name: Str, at: Int) -> Int { (width + (2 * at + 1 - name.size) * tile_
 
 view Thread(from: Int, to: Int) {
   middle = (top_row + bottom_row) / 2
-  <path class="thread" d="M{from} {top_row + 17}C{from} {middle} {to} {middle} {to} {bottom_row - 17}"/>
+
+  <path
+    class="thread"
+    d="M{from} {top_row + 17}C{from} {middle} {to} {middle} {to} {bottom_row - 17}"
+  />
 }
 
 // A letter that the other name lacks is dimmed, since it can't be in their word.

@@ -15,14 +15,23 @@ pub view DanceCard() {
       for line, couple in game.evening.card key line { <CardLine couple={couple}/> }
     </ul>
     if not game.evening.card.is_empty() {
-      <footer><button type="button" class="link" on.click={await ask_to_start_over()}>"Start this night over"</button></footer>
+      <footer>
+        <button type="button" class="link" on.click={await ask_to_start_over()}>
+          "Start this night over"
+        </button>
+      </footer>
     }
   </section>
 }
 
 fn ask_to_start_over() {
   detail = "Everyone sits down, and tonight's card and hints are erased."
-  if await dialog.confirm("Start this night over?", detail: detail, accept: "Start over", is_destructive: true) {
+  if await dialog.confirm(
+    "Start this night over?",
+    detail: detail,
+    accept: "Start over",
+    is_destructive: true,
+  ) {
     game.start_over()
   }
 }

@@ -1,4 +1,5 @@
-// A game in progress: the floor, a dance card of every match that's been found, and the hints taken.
+// A game in progress: the floor, a dance card of every match that's been found, and the hints
+// taken.
 import ./floor { Couple, Floor }
 import ./hints { Clue, Hint, next_to_settle }
 import ./party { Guest, Party }
@@ -16,7 +17,9 @@ spec fn is_match(party: Party, couple: Couple) -> Bool {
     and couple.second < party.names.size
     and couple.first != couple.second
     and party.dictionary.is_childhood_word(
-      couple.word, party.names[couple.first], party.names[couple.second]
+      couple.word,
+      party.names[couple.first],
+      party.names[couple.second],
     )
 }
 

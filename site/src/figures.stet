@@ -89,21 +89,35 @@ view BackHair(hairdo: Hairdo) {
   match hairdo {
     :bun => <circle class="hair" cy="-19" r="7.5"/>
     :curls => {
-      for (x, y) in [(-15, 1), (-15, -8), (-9, -15), (0, -17), (9, -15), (15, -8), (15, 1)] key (x, y) {
+      for (x, y) in [(-15, 1), (-15, -8), (-9, -15), (0, -17), (9, -15), (15, -8), (15, 1)]
+          key (x, y) {
         <circle class="hair" cx={x} cy={y} r="6.5"/>
       }
     }
     :cloche => <rect class="hair" x="-19" y="-17" width="38" height="30" rx="13"/>
-    :bald | :parted | :bowler => <rect class="hair" x="-18.5" y="-10" width="37" height="12" rx="5"/>
+    :bald | :parted | :bowler => <rect
+      class="hair"
+      x="-18.5"
+      y="-10"
+      width="37"
+      height="12"
+      rx="5"
+    />
   }
 }
 
 view FrontHair(hairdo: Hairdo) {
   match hairdo {
     :bun | :cloche => <path class="hair" d="M-16 1A16 17 0 1 1 16 1Q12 -7 0 -10Q-12 -7 -16 1Z"/>
-    :curls => <path class="hair" d="M-15 -4A16 16 0 0 1 15 -4Q8 -5 6 -9Q0 -6 -5 -9Q-8 -5 -15 -4Z"/>
-    :parted | :bowler => <path class="hair" d="M-16 -2Q-18 -19 0 -18Q18 -19 16 -2L11 -10Q0 -6 -9 -11Z"/>
-    :bald => <path class="hair young" d="M-16 -3Q-16 -17 -3 -17L1 -22L3 -17Q16 -16 16 -3Q0 -14 -16 -3Z"/>
+    :curls => <path class="hair" d="M-15 -4Q-16 -18 0 -18Q16 -18 15 -4Q8 -5 6 -9Q0 -6 -5 -9Q-8 -5 -15 -4Z"/>
+    :parted | :bowler => <path
+      class="hair"
+      d="M-16 -2Q-18 -19 0 -18Q18 -19 16 -2L11 -10Q0 -6 -9 -11Z"
+    />
+    :bald => <path
+      class="hair young"
+      d="M-16 -3Q-16 -17 -3 -17L1 -22L3 -17Q16 -16 16 -3Q0 -14 -16 -3Z"
+    />
   }
 }
 
@@ -120,11 +134,17 @@ view SignsOfAge(look: Look) {
     }
     match look.hairdo {
       :bowler => {
-        <path class="hat" d="M-13 -11Q-14 -27 0 -27Q14 -27 13 -11H19Q20 -8 16 -8H-16Q-20 -8 -19 -11Z"/>
+        <path
+          class="hat"
+          d="M-13 -11Q-14 -27 0 -27Q14 -27 13 -11H19Q20 -8 16 -8H-16Q-20 -8 -19 -11Z"
+        />
         <path class="cloth" d="M-13 -15H13V-11H-13Z"/>
       }
       :cloche => {
-        <path class="cloth" d="M-21 -5Q-17 -9 -16 -13Q-13 -24 0 -24Q13 -24 16 -13Q17 -9 21 -5Q0 -12 -21 -5Z"/>
+        <path
+          class="cloth"
+          d="M-21 -5Q-17 -9 -16 -13Q-13 -24 0 -24Q13 -24 16 -13Q17 -9 21 -5Q0 -12 -21 -5Z"
+        />
         <circle class="shirt" cx="11" cy="-14" r="3.6"/>
       }
       :bald => <path class="crease" d="M-6 -9.5Q0 -11 6 -9.5M-4 -12Q0 -13 4 -12"/>

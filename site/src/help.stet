@@ -16,7 +16,7 @@ pub view HelpButton() {
   </button>
   if @is_open {
     <dialog.Dialog class="help" aria-labelledby="help-title" on.close={@is_open = false}>
-      <h2 id="help-title">"How to play"</h2>
+      <h2 id="help-title" tabindex="-1" autofocus>"How to play"</h2>
       <Rules/>
       <footer><button class="primary" on.click={@is_open = false}>"To the dance"</button></footer>
     </dialog.Dialog>

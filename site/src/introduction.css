@@ -13,10 +13,10 @@ input {
   text-transform: uppercase;
 }
 
-input::placeholder { color: var(--haze); font: italic 1rem var(--serif); letter-spacing: 0; text-transform: none }
+input::placeholder { color: var(--haze); font: italic min(1rem, 4.2vw) var(--serif); letter-spacing: 0; text-transform: none }
 
-.remarks { min-height: 2.7em; font-size: 0.95rem; line-height: 1.35; text-align: center; text-wrap: balance }
-.remarks p { max-width: none; margin: 0 }
+.remarks { min-height: 2.7em; font-size: 0.95rem; line-height: 1.35; text-align: center }
+.remarks p { max-width: none; margin: 0; text-wrap: balance }
 .hint-news { color: #9fe0d8 }
 .glad-news { color: var(--gold) }
 .sorry-news, .stuck { color: var(--rose) }

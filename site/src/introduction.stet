@@ -22,12 +22,16 @@ pub view Introduction() {
         on.input={game.set_typed(value)}
       />
       <button class="primary">"Dance"</button>
-      <button type="button" disabled={game.is_won} on.click={game.ask_for_hint()}><Icon name={icons.lightbulb}/>"Hint"</button>
+      <button type="button" disabled={game.is_won} on.click={game.ask_for_hint()}>
+        <Icon name={icons.lightbulb}/>"Hint"
+      </button>
     </div>
     <div class="remarks" role="status">
       <p class="remark {game.remark.tone.name}-news">{game.remark.text}</p>
       if game.is_stuck {
-        <p class="stuck">"No two guests who are still sitting share a word. Someone will have to cut in."</p>
+        <p class="stuck">
+          "No two guests who are still sitting share a word. Someone will have to cut in."
+        </p>
       }
     </div>
   </form>

@@ -1,12 +1,12 @@
 // What a guest looks like. It follows from the name, so that a word is the same person every night.
 
 pub table Hairdo | wears_gown: Bool {
-  bun | true
-  curls | true
-  cloche | true
-  bald | false
-  parted | false
-  bowler | false
+  bun            | true
+  curls          | true
+  cloche         | true
+  bald           | false
+  parted         | false
+  bowler         | false
 }
 
 pub data Look {
@@ -31,7 +31,7 @@ const suit_endings: List<Text> = ["MAN", "FATHER", "MASTER", "BACHELOR", "EMPERO
 
 // The clothes go by the chair and not by the name, so that no two guests come in the same color.
 pub fn look_of(name: Str, chair: Size) -> Look {
-  var hash = 7
+  var hash = 36
   for letter in name.bytes { hash = (hash * 131 + letter) % 1_000_003 }
 
   hairdos = Hairdo.all.filter(hairdo => suits_name(hairdo, name))

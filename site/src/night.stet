@@ -19,8 +19,6 @@ pub Night is Json
 
 pub const first_night = Night { occasion: :rehearsal, number: 1 }
 
-pub fn Night.title(self) -> Text { "{@occasion.title} no. {@number}" }
-
 // How a night is named in a link, as in "tea-12".
 pub fn Night.code(self) -> Text { "{@occasion.name}-{@number}" }
 

@@ -39,7 +39,12 @@ view ArchedWindow(x: Int) {
     for side in [-1, 1] {
       <g transform="scale({side} 1)">
         <path d="M54 40H16Q26 92 48 112Q40 134 42 158H56Z" fill="#8e2f48"/>
-        <path d="M32 42Q36 88 50 110M44 42Q45 86 52 110" fill="none" stroke="#6c2139" stroke-width="2"/>
+        <path
+          d="M32 42Q36 88 50 110M44 42Q45 86 52 110"
+          fill="none"
+          stroke="#6c2139"
+          stroke-width="2"
+        />
         <path class="brass" d="M46 113l10 -3M0 40H58"/>
       </g>
     }
@@ -60,14 +65,28 @@ view Gramophone() {
     <path d="M-15 0-12 -30H12L15 0M-19 -31H19" fill="none" stroke="#2c1620" stroke-width="4"/>
     <rect x="-14" y="-45" width="28" height="12" rx="2" fill="#9b5a34"/>
     <path d="M-8 -45Q-16 -62 0 -84L22 -60Q-4 -64 -4 -45Z" fill="#d9a441"/>
-    <ellipse cx="11" cy="-72" rx="7" ry="17" transform="rotate(-42 11 -72)" fill="#8a5f1d" stroke="#f5c662" stroke-width="2"/>
+    <ellipse
+      cx="11"
+      cy="-72"
+      rx="7"
+      ry="17"
+      transform="rotate(-42 11 -72)"
+      fill="#8a5f1d"
+      stroke="#f5c662"
+      stroke-width="2"
+    />
   </g>
 }
 
 view Palm() {
   <g transform="translate(606 176)">
     for angle in [-62, -34, -8, 20, 50] {
-      <path d="M0 0Q-13 -38 0 -66Q13 -38 0 0Z" transform="rotate({angle})" fill="#3f8f6b" stroke="#256049"/>
+      <path
+        d="M0 0Q-13 -38 0 -66Q13 -38 0 0Z"
+        transform="rotate({angle})"
+        fill="#3f8f6b"
+        stroke="#256049"
+      />
     }
     <path d="M-14 -3H14L10 23H-10Z" fill="#c9744a"/>
   </g>

@@ -6,11 +6,11 @@ pub type Band = rhythm | melody | bells
 pub data Note { beat: Int, pitch: Int, volume: F64, seconds: F64 }
 
 table Chord | bass: Int | low: Int | high: Int {
-  c | 48 | 60 | 64
-  d | 50 | 60 | 66
-  f | 53 | 57 | 60
-  g | 43 | 59 | 62
-  a_minor | 45 | 60 | 64
+  c         | 48        | 60       | 64
+  d         | 50        | 60       | 66
+  f         | 53        | 57       | 60
+  g         | 43        | 59       | 62
+  a_minor   | 45        | 60       | 64
 }
 
 // Each bar has a chord, and the melody's pitch on each beat, or 0 where the last note rings on.
@@ -30,13 +30,17 @@ pub fn notes_in(bar: Int, band: Band) -> List<Note> {
   (chord, melody) = bars[bar.floor_mod(bars.size)]
   var notes: List<Note> = [Note { beat: 0, pitch: chord.bass, volume: 0.14, seconds: 1.0 }]
   for beat in 1..=2 {
-    for pitch in [chord.low, chord.high] { notes.push(Note { beat, pitch, volume: 0.04, seconds: 0.4 }) }
+    for pitch in [chord.low, chord.high] {
+      notes.push(Note { beat, pitch, volume: 0.04, seconds: 0.4 })
+    }
   }
 
   for beat, pitch in melody {
     if pitch == 0 or band == :rhythm { continue }
     notes.push(Note { beat, pitch, volume: 0.12, seconds: 1.8 })
-    if band == :bells { notes.push(Note { beat, pitch: pitch + 12, volume: 0.04, seconds: 2.2 }) }
+    if band == :bells {
+      notes.push(Note { beat, pitch: pitch + 12, volume: 0.04, seconds: 2.2 })
+    }
   }
 
   notes
