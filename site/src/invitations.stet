@@ -13,6 +13,9 @@ import ./word_lists { everyday_words, known_words, long_words }
 // Trying more names for each flirt gives more false leads, but the same few names keep winning.
 const flirts_tried = 24
 
+// After this many tries at adding a couple, it's quicker to begin the list again.
+const max_tries = 30
+
 data Invitee { name: Text, everyday_words: List<Text>, known_words: List<Text> }
 
 pub fn party_for(night: Night) -> Party {
@@ -33,20 +36,23 @@ fn choose_names(night: Night) -> List<Text> {
   }
 }
 
-// Returns none if the guests so far leave no room for another couple.
+// Returns none if the guests so far seem to leave no room for another couple.
 fn try_names(occasion: Occasion, edit rng: Rng) -> List<Text>? {
   var pool = long_words.filter(name => name.size <= occasion.max_name_size)
   var invited = List<Invitee>()
-  while invited.size < occasion.guest_count {
+  for _ in 0..max_tries {
     rng.shuffle(edit pool)
-    flirt = invite(try choose_flirt(pool[..flirts_tried], invited))
-    wallflower = invite(try pool.first_where(name => is_wallflower(name, flirt, invited)))
+    flirt = invite(choose_flirt(pool[..flirts_tried], invited) else continue)
+    wallflower = invite(pool.first_where(name => is_wallflower(name, flirt, invited)) else continue)
     pool.retain(name => name != flirt.name and name != wallflower.name)
     invited.push(flirt)
     invited.push(wallflower)
+    if invited.size == occasion.guest_count {
+      return invited.reversed().map(invitee => copy invitee.name)
+    }
   }
 
-  invited.reversed().map(invitee => copy invitee.name)
+  none
 }
 
 fn invite(name: Str) -> Invitee {

@@ -35,3 +35,9 @@ test "every night has one pairing, which everyday words reach, and has false lea
 
   expect lists.size == nights_per_occasion
 }
+
+// Links and saved games name a night by its number. If this fails, they now lead to other guests.
+test "a night keeps its guests" {
+  names = party_for(Night { occasion: :ball, number: 13 }).names
+  expect names[..4] == ["NEWSPAPER", "ENTERTAINER", "BRANDYWINE", "NIGHTINGALE"]
+}
