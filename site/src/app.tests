@@ -1,4 +1,4 @@
-import test_tabs { BrowserTab, css, open_tab }
+import test_tabs { BrowserTab, css, open_blank_tab, open_tab }
 
 with test_tabs
 
@@ -99,6 +99,40 @@ test "a false lead strands the others, until someone cuts in" {
   introduce(tab, "PLANET", "CLARINET", "lane")
   expect tab.count(css(".stuck")) == 1
   introduce(tab, "PLANET", "PAINTER", "pane")
+  expect remark(tab) == "PLANET and PAINTER were both PANE once. CLARINET sits down."
   expect dancing(tab) == ["PAINTER", "PLANET"]
   expect tab.count(css(".stuck")) == 0
+}
+
+test "the page says who is left behind, and a change of word leaves nobody" {
+  tab = open_tab("/")
+  introduce(tab, "PLANET", "PAINTER", "pant")
+  introduce(tab, "PLANET", "PAINTER", "pane")
+  expect remark(tab) == "PLANET and PAINTER were both PANE once."
+  introduce(tab, "CHARIOT", "CLARINET", "cart")
+  introduce(tab, "PLANET", "CLARINET", "lane")
+  expect remark(tab) == "PLANET and CLARINET were both LANE once. PAINTER and CHARIOT sit down."
+}
+
+test "the example is only offered where its guests are" {
+  expect remark(open_tab("/")).contains("PLANET and PAINTER hide PANT")
+  expect not remark(open_tab("/?night=tea-1")).contains("PLANET")
+}
+
+test "on a touch screen, the keyboard is only up while the player wants it" {
+  tab = open_blank_tab()
+  tab.add_touch_screen()
+  tab.visit("/")
+  tab.tap("PLANET")
+  tab.tap("PAINTER")
+  expect not tab.is_focused("Childhood word")
+  tab.type("Childhood word", "pant")
+  tab.press("enter")
+  expect dancing(tab).size == 2 and not tab.is_focused("Childhood word")
+}
+
+test "random clicking and typing never breaks the page" {
+  set_time_limit(2m)
+  tab = open_tab(each("/", "/?night=ball-1"))
+  tab.run_random_steps(60)
 }

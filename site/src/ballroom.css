@@ -4,6 +4,7 @@ svg {
   width: 100%;
   border-radius: 16px;
   box-shadow: 0 0 0 1px #f5c66238, 0 12px 40px #0006;
+  outline: none;
   scroll-margin: 8px;
 }
 

@@ -109,7 +109,10 @@ view BackHair(hairdo: Hairdo) {
 view FrontHair(hairdo: Hairdo) {
   match hairdo {
     :bun | :cloche => <path class="hair" d="M-16 1A16 17 0 1 1 16 1Q12 -7 0 -10Q-12 -7 -16 1Z"/>
-    :curls => <path class="hair" d="M-15 -4Q-16 -18 0 -18Q16 -18 15 -4Q8 -5 6 -9Q0 -6 -5 -9Q-8 -5 -15 -4Z"/>
+    :curls => <path
+      class="hair"
+      d="M-15 -4Q-16 -18 0 -18Q16 -18 15 -4Q8 -5 6 -9Q0 -6 -5 -9Q-8 -5 -15 -4Z"
+    />
     :parted | :bowler => <path
       class="hair"
       d="M-16 -2Q-18 -19 0 -18Q18 -19 16 -2L11 -10Q0 -6 -9 -11Z"

@@ -96,8 +96,6 @@ pub fn Floor.couples(self) -> List<Couple> {
   couples
 }
 
-pub fn Floor.sitting_count(self) -> Size { @dances.count(dance => dance is none) }
-
 pub fn Floor.is_full(self) -> Bool {
   claim result == every dance in @dances { dance is not none }
 

@@ -20,7 +20,7 @@ test "a word has to be long enough, inside both guests and known" {
   expect floor.pair(planet, painter, "PAIN") fails Refusal.not_inside(planet)
   expect floor.pair(planet, painter, "PLAN") fails Refusal.not_inside(painter)
   expect floor.pair(plank, planet, "PLNA") fails Refusal.not_inside(plank)
-  expect floor.sitting_count() == 4
+  expect partners(floor) == [none, none, none, none]
 
   var forgetful =
     Floor(Party.of(Dictionary(["PANT"]), ["PLANET", "PAINTER"]) else panic("no party"))
@@ -48,5 +48,5 @@ test "cutting in on two couples at once sits two guests down" {
   floor.pair(painter, planet, "PANE")
   expect partners(floor) == [none, painter, planet, none]
   floor.part(planet)
-  expect floor.sitting_count() == 4
+  expect partners(floor) == [none, none, none, none]
 }

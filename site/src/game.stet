@@ -6,7 +6,7 @@ import ./evening { Evening }
 import ./floor { Couple }
 import ./invitations { party_for }
 import ./looks { Look, look_of }
-import ./night { Night, Occasion }
+import ./night { Night, Occasion, first_night }
 import ./party { Guest, true_partner }
 import ./wording
 
@@ -33,25 +33,31 @@ pub live word = @typed.trim().upper_ascii()
 pub live couples = @floor.couples()
 pub live is_won = @floor.is_full()
 pub live is_stuck = @floor.is_stuck()
-pub live hint = @evening.current_hint()
+live is_newcomer = @night == first_night and @evening.card.is_empty()
+live hint = @evening.current_hint()
 
 // A hint stays up until its couple is dancing, so it takes the place of the usual prompt.
 pub live remark = @answer else Remark {
   text: if @hint is some(hint) {
     wording.tell_hint(hint, @floor.party)
   } else {
-    wording.prompt(@chosen.size)
+    wording.prompt(@chosen.size, @is_newcomer)
   },
   tone: if @hint is none { :plain } else { :hint },
 }
 
-// The address follows the night, so that it can be sent to a friend.
+// The address follows the night, so that it can be sent to a friend, and a reload stays put.
+task show_night_in_address {
+  restart on @night
+
+  router.replace("?night={@night.code()}")
+}
+
 pub fn open(next: Night) {
   clear_choice()
   @night = next
   read_diary()
   write_diary()
-  router.replace("?night={next.code()}")
 }
 
 pub fn open_occasion(occasion: Occasion) {
@@ -97,6 +103,7 @@ pub fn introduce() -> Bool {
 
 // Returns false, and tells the player why, if the couple's word won't do.
 pub fn start_dance(couple: Couple) -> Bool {
+  announcement = wording.announce(couple, @floor)
   @evening.pair(couple) catch refusal {
     @answer = Remark { text: wording.explain_refusal(refusal, couple.word, @names), tone: :sorry }
     return false
@@ -104,7 +111,7 @@ pub fn start_dance(couple: Couple) -> Bool {
 
   write_diary()
   clear_choice()
-  @answer = Remark { text: wording.announce(couple, @names), tone: :glad }
+  @answer = Remark { text: announcement, tone: :glad }
   true
 }
 

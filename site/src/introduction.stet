@@ -40,6 +40,11 @@ pub view Introduction() {
 // On a small screen the dance floor may be out of sight, and the player shouldn't miss the dance.
 fn submit() {
   if not game.introduce() { return }
-  if game.is_won { Window.focus("finale-title") }
+  if game.is_won {
+    Window.focus("finale-title")
+  } else if Window.matches_media("(pointer: coarse)") {
+    Window.focus("ballroom")  // This puts the screen's keyboard away.
+  }
+
   Window.scroll_into_view("ballroom")
 }

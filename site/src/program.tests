@@ -20,7 +20,8 @@ test "a night's address brings a friend the same guests" {
 }
 
 test "an address that names no night opens the first" {
-  expect open_tab("/?night=tea-999").is_visible("PLANET")
+  tab = open_tab("/?night=tea-999")
+  expect tab.is_visible("PLANET") and tab.address() == "/?night=rehearsal-1"
 }
 
 test "a half-made introduction doesn't follow the player to a smaller party" {

@@ -1,12 +1,23 @@
 // The sentences that the page works out.
 import ./evening { Evening }
-import ./floor { Couple, Refusal }
+import ./floor { Couple, Floor, Refusal }
 import ./hints { Hint }
 import ./letters { places }
 import ./party { Guest, Party, true_partner }
 
-pub fn announce(couple: Couple, names: [Text]) -> Text {
-  "{names[couple.first]} and {names[couple.second]} were both {couple.word} once."
+// `floor` is as it was before the couple stood up, which shows whom they've left behind.
+pub fn announce(couple: Couple, floor: Floor) -> Text {
+  names = floor.party.names
+  reunion = "{names[couple.first]} and {names[couple.second]} were both {couple.word} once."
+  left_behind = [couple.first, couple.second]
+    .filter_map(guest => floor.partner_of(guest))
+    .filter(partner => partner != couple.first and partner != couple.second)
+    .map(partner => copy names[partner])
+  match left_behind.size {
+    0 => reunion
+    1 => "{reunion} {left_behind[0]} sits down."
+    else => "{reunion} {list_of(left_behind)} sit down."
+  }
 }
 
 pub fn explain_refusal(refusal: Refusal, word: Str, names: [Text]) -> Text {
@@ -30,9 +41,11 @@ fn explain_gap(name: Str, word: Str) -> Text {
   }
 }
 
-pub fn prompt(chosen_count: Int) -> Text {
+pub fn prompt(chosen_count: Int, is_newcomer: Bool) -> Text {
   match chosen_count {
-    0 => "Pick any two guests who hide the same short word, as PLANET and PAINTER hide PANT."
+    0 if is_newcomer =>
+      "Pick two guests who hide the same short word. PLANET and PAINTER hide PANT."
+    0 => "Pick two guests who hide the same short word. Leave nobody sitting."
     1 => "Now pick a partner, from either side of the hall."
     else => "Type a word of four letters or more that's hidden, in order, in both."
   }
