@@ -13,8 +13,6 @@ pub fn next_to_settle(floor: Floor) -> Guest? {
   claim if result is some(guest) { is_next_step(floor, guest) }
 
   for guest in 0..floor.dances.size {
-    invariant every earlier in 0..guest { floor.partner_of(earlier) == true_partner(earlier) }
-
     if floor.partner_of(guest) != true_partner(guest) { return guest }
   }
 

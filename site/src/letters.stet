@@ -23,7 +23,6 @@ pub fn carries(name: Str, word: Str) -> Bool {
 
   var found: Size = 0
   for at, letter in name.bytes {
-    invariant found <= word.size
     invariant is_hidden(word.bytes, name.bytes) == is_hidden(word.bytes[found..], name.bytes[at..])
 
     if found < word.size and word[found] == letter {
@@ -45,9 +44,6 @@ pub fn places(name: Str, word: Str) -> List<Int> {
 
   var found = List<Int>()
   for at, letter in name.bytes {
-    invariant found.size <= word.size
-    invariant every i, place in found { 0 <= place < at and name[place] == word[i] }
-    invariant every i in 1..found.size { found[i - 1] < found[i] }
     invariant is_hidden(word.bytes, name.bytes)
       == is_hidden(word.bytes[found.size..], name.bytes[at..])
 

@@ -23,8 +23,6 @@ spec fn unravels_at(dictionary: Dictionary, names: [Text], guest: Int) -> Bool {
 pub fn Party.of(take dictionary: Dictionary, take names: List<Text>) -> Party? {
   if names.size % 2 == 1 { return none }
   for guest in 0..names.size {
-    invariant every earlier in 0..guest { unravels_at(dictionary, names, earlier) }
-
     if guest % 2 == 0 and not suits_only_next(dictionary, names, guest) { return none }
   }
 
@@ -69,6 +67,7 @@ pub proof fn exactly_one_pairing(party: Party, partners: [Int]) {
     == (partners.size == party.names.size
       and every guest in 0..party.names.size { partners[guest] == true_partner(guest) })
 
+  // The prover can find this induction by itself. It's here to show a reader why the claim holds.
   if party.is_full_pairing(partners) {
     first_couples_are_forced(party, partners, party.names.size / 2)
   }
@@ -80,10 +79,11 @@ proof fn first_couples_are_forced(party: Party, partners: [Int], couples: Int) {
   decreases couples
 
   if couples > 0 {
+    // The earlier guests are all taken, so the next one's partner has to come later.
     first_couples_are_forced(party, partners, couples - 1)
     next = couples * 2 - 2
-    prove unravels_at(party.dictionary, party.names, next)
-    prove partners[next] > next
+
+    // Only one later guest will do.
     prove partners[next] == next + 1
   }
 }
