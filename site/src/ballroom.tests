@@ -28,3 +28,12 @@ test "however many couples there are, each has room, inside the picture" {
     expect spots[..i].all(other => other.y != spot.y or spot.x - other.x >= 180)
   }
 }
+
+test "both names' letters land on the same toy blocks" {
+  tab = open_tab("/")
+  introduce(tab, "PLANET", "PAINTER", "pant")
+  for (letter, x) in [("P", -30), ("A", -10), ("N", 10), ("T", 30)] {
+    expect tab.texts(css(".kept[x='{x}']")) == [letter, letter]
+    expect tab.count(css(".toy-block[x='{x - 9}']")) == 1
+  }
+}
