@@ -58,7 +58,7 @@ h2 { font-family: var(--serif); letter-spacing: 0 }
 
 .paper {
   flex: 1 1 440px;
-  max-width: 624px;
+  max-width: 664px;
   min-width: 0;
   padding: 18px 22px;
   border-radius: 6px;
