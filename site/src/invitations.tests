@@ -1,3 +1,4 @@
+import test_tabs { css, open_tab }
 import ./night { nights_per_occasion }
 import ./party { count_pairings }
 
@@ -36,8 +37,43 @@ test "every night has one pairing, which everyday words reach, and has false lea
   expect lists.size == nights_per_occasion
 }
 
-// Links and saved games name a night by its number. If this fails, they now lead to other guests.
-test "a night keeps its guests" {
-  names = party_for(Night { occasion: :ball, number: 13 }).names
-  expect names[..4] == ["NEWSPAPER", "ENTERTAINER", "BRANDYWINE", "NIGHTINGALE"]
+// Each line has a night's code, and then its guests as they were first published.
+const guest_lists: Str = embed "golden/guest_lists.txt"
+
+fn published_guests(night: Night) -> List<Text> {
+  for line in guest_lists.lines() {
+    if line.strip_prefix("{night.code()} ") is some(names) {
+      return names.words().list().map(name => Text(name))
+    }
+  }
+
+  panic("{night.code()} isn't in golden/guest_lists.txt")
+}
+
+// Links and saved games name a night by its number. If this fails, they now lead to other guests,
+// so read "The words" in README.md before you edit the golden file.
+test "every night keeps its guests" {
+  set_time_limit(2m)
+  var changed = List<Text>()
+  for occasion in Occasion.all {
+    for number in 1..=nights_per_occasion {
+      night = Night { occasion, number }
+      names = party_for(night).names
+      if names != published_guests(night) { changed.push("{night.code()} {names.join(" ")}") }
+    }
+  }
+
+  expect changed == []
+  expect guest_lists.lines().size == Occasion.all.size * nights_per_occasion
+}
+
+// The other tests run as native code. This one asks the JavaScript that a player's browser runs.
+test "the page seats every night's published guests" with test_tabs {
+  set_time_limit(2m)
+  occasion = each(Occasion.rehearsal, Occasion.tea, Occasion.supper, Occasion.ball)
+  tab = open_tab("/?night={occasion.name}-1")
+  for number in 1..=nights_per_occasion {
+    expect tab.texts(css(".guest .name")) == published_guests(Night { occasion, number }).sorted()
+    tab.click("Next night")
+  }
 }
