@@ -52,6 +52,30 @@ test "letters that both carry have to be a known word" {
   expect remark(tab) == "They both carry CARI, but it isn't a word that this game knows."
 }
 
+test "an uncommon word is accepted, however the night was opened" {
+  tab = open_tab("/?night=ball-13")
+  match each("link", "reload", "next", "start over") {
+    "reload" => {
+      tab.click("Hint")
+      tab.reload()
+    }
+    "next" => {
+      tab.visit("/?night=ball-12")
+      tab.click("Next night")
+    }
+    "start over" => {
+      introduce(tab, "OBSTACLE", "PORTABLE", "tale")
+      tab.click("Start this night over")
+      tab.click("Start over")
+    }
+    else => {}
+  }
+
+  introduce(tab, "MEMORABLE", "MARMALADE", "rale")
+  expect remark(tab) == "MEMORABLE and MARMALADE were both RALE once."
+  expect dancing(tab) == ["MARMALADE", "MEMORABLE"]
+}
+
 test "a word needs two guests" {
   tab = open_tab("/")
   tab.click("PLANET")

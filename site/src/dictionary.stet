@@ -7,6 +7,8 @@ pub const min_word_size = 4
 pub type Dictionary { pub readonly words: Frozen<List<Text>> }
 
 pub fn Dictionary.new(take words: List<Text>) -> Dictionary {
+  claim result.words.value == words
+
   Dictionary { words: Frozen.of(words) }
 }
 
@@ -26,6 +28,14 @@ pub spec fn Dictionary.could_dance(self, first: Str, second: Str) -> Bool {
 pub fn Dictionary.shared_word(self, first: Str, second: Str) -> Text? {
   claim (result is not none) == @could_dance(first, second)
   claim if result is some(word) { @is_childhood_word(word, first, second) }
+
+  // Hints rely on this to prefer everyday words.
+  claim if result is some(word) {
+    any at in 0..@words.size {
+      @words[at] == word
+        and every earlier in 0..at { not @is_childhood_word(@words[earlier], first, second) }
+    }
+  }
 
   for word in @words {
     if word.size >= min_word_size and carries(first, word) and carries(second, word) { return word }

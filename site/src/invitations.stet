@@ -1,4 +1,4 @@
-// Chooses a night's guests. Nothing here is proved: it only proposes a list, and `Party.of`
+// Chooses a night's guests. The search isn't proved: it only proposes a list, and `Party.of`
 // decides.
 //
 // A list is built from its last couple to its first. Each new couple is a flirt, who also suits
@@ -19,6 +19,10 @@ const max_tries = 30
 data Invitee { name: Text, everyday_words: List<Text>, known_words: List<Text> }
 
 pub fn party_for(night: Night) -> Party {
+  // Every night is checked, and played, with all the words that the game knows.
+  claim result.dictionary.words.value == known_words
+  claim result.names.size == night.occasion.guest_count
+
   // The first night is the brief's own example, with one false lead.
   names: List<Text> = if night == first_night {
     ["CHARIOT", "CLARINET", "PLANET", "PAINTER"]

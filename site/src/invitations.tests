@@ -23,7 +23,9 @@ test "every night has one pairing, which everyday words reach, and has false lea
   guests = List.filled_by(occasion.guest_count, guest => Int(guest))
   var lists = Set<List<Text>>()
   for number in 1..=nights_per_occasion {
-    names = party_for(Night { occasion, number }).names
+    party = party_for(Night { occasion, number })
+    expect party.dictionary.words.value == known_words
+    names = party.names
     lists.add(names.sorted())
     expect names.size == occasion.guest_count and Set.of(names).size == names.size
     expect count_pairings(guests, matches(names, known_words)) == 1

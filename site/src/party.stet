@@ -21,6 +21,13 @@ spec fn unravels_at(dictionary: Dictionary, names: [Text], guest: Int) -> Bool {
 
 // Returns none unless the names unravel in the order given. This is the only way to make a Party.
 pub fn Party.of(take dictionary: Dictionary, take names: List<Text>) -> Party? {
+  claim (result is not none)
+    == (names.size % 2 == 0
+      and every guest in 0..names.size { unravels_at(dictionary, names, guest) })
+  claim if result is some(party) {
+    identical(party.dictionary, dictionary) and party.names == names
+  }
+
   if names.size % 2 == 1 { return none }
   for guest in 0..names.size {
     if guest % 2 == 0 and not suits_only_next(dictionary, names, guest) { return none }
