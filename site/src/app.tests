@@ -46,6 +46,19 @@ test "a refused word is explained, and stays to be corrected" {
   expect dancing(tab).is_empty() and chosen(tab).size == 2 and tab.value("Childhood word") == word
 }
 
+test "a refused word doesn't break up the couples who are dancing" {
+  tab = open_tab("/")
+  introduce(tab, "PLANET", "PAINTER", "pant")
+  introduce(tab, "CHARIOT", "CLARINET", "cart")
+  introduce(tab, "PLANET", "CLARINET", each("lan", "plan", "cart", "lant"))
+  for _ in 0..2 {
+    expect tab.texts(css(".guest.dancing small"))
+      == ["with CLARINET", "with CHARIOT", "with PLANET", "with PAINTER"]
+    expect tab.texts(css(".card-line b")) == ["PANT", "CART"]
+    tab.reload()
+  }
+}
+
 test "letters that both carry have to be a known word" {
   tab = open_tab("/")
   introduce(tab, "CHARIOT", "CLARINET", "cari")

@@ -31,6 +31,9 @@ pub fn Diary.write(edit self, night: Night, evening: Evening) {
 }
 
 pub fn Diary.evening_of(self, night: Night) -> Evening {
+  // Whatever was saved, the guests and the words are the night's own.
+  claim identical(result.floor.party, party_for(night))
+
   var evening = Evening(party_for(night))
   entry = @entries.first_where(entry => entry.night == night) else return evening
 

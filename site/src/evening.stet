@@ -23,12 +23,24 @@ spec fn is_match(party: Party, couple: Couple) -> Bool {
     )
 }
 
-pub fn Evening.new(take party: Party) -> Evening { Evening { floor: Floor(party) } }
+pub fn Evening.new(take party: Party) -> Evening {
+  claim identical(result.floor.party, party)
+  claim every dance in result.floor.dances { dance is none }
+  claim result.card.is_empty() and result.hints.is_empty()
+
+  Evening { floor: Floor(party) }
+}
 
 // Pairs two guests and notes them on the card, which keeps the latest word for each couple.
 pub fn Evening.pair(edit self, take couple: Couple) {
   require couple.first < @floor.dances.size and couple.second < @floor.dances.size
   claim succeeds == old is_match(@floor.party, couple)
+  claim if fails { identical(self, old self) }
+  claim if succeeds {
+    @floor.follows_pairing(old @floor, couple.first, couple.second, couple.word)
+  }
+
+  claim @hints == old @hints
 
   @floor.pair(couple.first, couple.second, couple.word)
   if @card.find_where(noted => are_same_guests(noted, couple)) is some(line) {
@@ -44,6 +56,8 @@ fn are_same_guests(a: Couple, b: Couple) -> Bool {
 
 pub fn Evening.part(edit self, guest: Guest) {
   require guest < @floor.dances.size
+  claim @floor.follows_parting(old @floor, guest)
+  claim @card == old @card and @hints == old @hints
 
   @floor.part(guest)
 }
@@ -59,11 +73,15 @@ pub fn Evening.current_hint(self) -> Hint? {
 }
 
 pub fn Evening.take_hint(edit self) {
+  claim identical(@floor, old @floor) and @card == old @card
+
   if next_to_settle(@floor) is some(guest) { @take_hint_about(guest) }
 }
 
 // Does nothing once the word itself has been given away.
 pub fn Evening.take_hint_about(edit self, guest: Guest) {
+  claim identical(@floor, old @floor) and @card == old @card
+
   clue = Clue.all.get(@hints.count(hint => hint.guest == guest)) else return
   @hints.push(Hint { guest, clue })
 }

@@ -46,17 +46,7 @@ pub fn Floor.pair(edit self, first: Guest, second: Guest, word: Str) {
     == (first != second
       and old @party.dictionary.is_childhood_word(word, names[first], names[second]))
   claim if fails { identical(self, old self) }
-  claim if succeeds {
-    @dances[first] is some(dance) and dance.partner == second and dance.word == word
-  }
-
-  claim identical(@party, old @party)
-  claim every guest in 0..@dances.size {
-    if succeeds and guest != first and guest != second {
-      is_left = old @partner_of(guest) == first or old @partner_of(guest) == second
-      @dances[guest] == if is_left { none } else { old @dances[guest] }
-    }
-  }
+  claim if succeeds { @follows_pairing(old self, first, second, word) }
 
   if first == second { fail Refusal.same_guest }
   if word.size < min_word_size { fail Refusal.too_short }
@@ -70,18 +60,42 @@ pub fn Floor.pair(edit self, first: Guest, second: Guest, word: Str) {
   @dances[second] = Dance { partner: first, word }
 }
 
+// The two dance together to the word, their old partners sit down, and nobody else is disturbed.
+pub spec fn Floor.follows_pairing(
+  self,
+  before: Floor,
+  first: Guest,
+  second: Guest,
+  word: Str,
+) -> Bool {
+  identical(@party, before.party) and every guest, was in before.dances {
+    if guest == first {
+      @dances[guest] is some(dance) and dance.partner == second and dance.word == word
+    } else if guest == second {
+      @dances[guest] is some(dance) and dance.partner == first and dance.word == word
+    } else if was?.partner == first or was?.partner == second {
+      @dances[guest] is none
+    } else {
+      @dances[guest] == was
+    }
+  }
+}
+
 // Sends a guest and their partner back to their chairs.
 pub fn Floor.part(edit self, guest: Guest) {
   require guest < @dances.size
-  claim identical(@party, old @party)
-  claim every other in 0..@dances.size {
-    is_parted = other == guest or old @partner_of(other) == guest
-    @dances[other] == if is_parted { none } else { old @dances[other] }
-  }
+  claim @follows_parting(old self, guest)
 
   partner = @partner_of(guest) else return
   @dances[guest] = none
   @dances[partner] = none
+}
+
+// The guest and any partner sit down, and nobody else is disturbed.
+pub spec fn Floor.follows_parting(self, before: Floor, guest: Guest) -> Bool {
+  identical(@party, before.party) and every other, was in before.dances {
+    @dances[other] == if other == guest or was?.partner == guest { none } else { was }
+  }
 }
 
 // Lists each dancing couple once, in the order of the chairs.
