@@ -1,6 +1,6 @@
 // A game in progress: the floor, a dance card of every match that's been found, and the hints
 // taken.
-import ./floor { Couple, Floor }
+import ./floor { Couple, Dance, Floor }
 import ./hints { Clue, Hint, next_to_settle }
 import ./party { Guest, Party }
 
@@ -11,6 +11,27 @@ pub type Evening {
 }
   // Any couple on the card can be sent back to the floor.
   claim every couple in @card { is_match(@floor.party, couple) }
+
+  // No couple has two lines, so a false lead is only counted once.
+  claim every line, couple in @card {
+    every earlier in 0..line { not is_about(@card[earlier], couple.first, couple.second) }
+  }
+
+  // Every dancer is on the card with their word. Only the card is saved, so a reload relies on
+  // this.
+  claim every guest in 0..@floor.dances.size { is_noted(@card, guest, @floor.dances[guest]) }
+
+spec fn is_about(couple: Couple, guest: Int, partner: Int) -> Bool {
+  (couple.first == guest and couple.second == partner)
+    or (couple.first == partner and couple.second == guest)
+}
+
+spec fn is_noted(card: [Couple], guest: Int, whereabouts: Dance?) -> Bool {
+  dance = whereabouts else return true
+  any couple in card {
+    is_about(couple, guest, dance.partner) and couple.word == dance.word
+  }
+}
 
 spec fn is_match(party: Party, couple: Couple) -> Bool {
   couple.first < party.names.size
@@ -41,6 +62,14 @@ pub fn Evening.pair(edit self, take couple: Couple) {
   }
 
   claim @hints == old @hints
+
+  // The couple has a line, and every other line stays as it was.
+  claim if succeeds { @card.has(couple) }
+  claim every line, noted in old @card {
+    line < @card.size and (@card[line] == noted or is_about(noted, couple.first, couple.second))
+  }
+
+  claim every noted in @card { noted == couple or old @card.has(noted) }
 
   @floor.pair(couple.first, couple.second, couple.word)
   if @card.find_where(noted => are_same_guests(noted, couple)) is some(line) {
