@@ -1,7 +1,7 @@
 // A game in progress: the floor, a dance card of every match that's been found, and the hints
 // taken.
 import ./floor { Couple, Dance, Floor }
-import ./hints { Clue, Hint, next_to_settle }
+import ./hints { Clue, Hint, is_next_step, next_to_settle }
 import ./party { Guest, Party }
 
 pub type Evening {
@@ -20,6 +20,13 @@ pub type Evening {
   // Every dancer is on the card with their word. Only the card is saved, so a reload relies on
   // this.
   claim every guest in 0..@floor.dances.size { is_noted(@card, guest, @floor.dances[guest]) }
+
+  // The hints about a guest come in the order of the clues, with none skipped or repeated.
+  claim every i, hint in @hints {
+    hint.guest < @floor.dances.size and Int(hint.clue) == count_about(@hints[..i], hint.guest)
+  }
+
+spec fn count_about(hints: [Hint], guest: Guest) -> Int { hints.count(hint => hint.guest == guest) }
 
 spec fn is_about(couple: Couple, guest: Int, partner: Int) -> Bool {
   (couple.first == guest and couple.second == partner)
@@ -97,20 +104,47 @@ pub fn Evening.is_dancing(self, couple: Couple) -> Bool {
 
 // The fullest hint that's been given about the couple who are next to be settled.
 pub fn Evening.current_hint(self) -> Hint? {
+  claim (result is not none) == any hint in @hints { is_next_step(@floor, hint.guest) }
+  claim if result is some(hint) {
+    is_next_step(@floor, hint.guest) and @hints.has(hint) and every other in @hints {
+      other.guest != hint.guest or Int(other.clue) <= Int(hint.clue)
+    }
+  }
+
   guest = try next_to_settle(@floor)
+  prove every later in 0..@hints.size {
+    every earlier in 0..=later {
+      count_about(@hints[..earlier], guest) <= count_about(@hints[..later], guest)
+    }
+  }
+
   @hints.last_where(hint => hint.guest == guest)
 }
 
 pub fn Evening.take_hint(edit self) {
   claim identical(@floor, old @floor) and @card == old @card
+  claim if @floor.is_full() { @hints == old @hints }
+  claim every guest in 0..@floor.dances.size {
+    if is_next_step(@floor, guest) { has_next_clue(@hints, old @hints, guest) }
+  }
 
   if next_to_settle(@floor) is some(guest) { @take_hint_about(guest) }
 }
 
 // Does nothing once the word itself has been given away.
 pub fn Evening.take_hint_about(edit self, guest: Guest) {
+  require guest < @floor.dances.size
   claim identical(@floor, old @floor) and @card == old @card
+  claim has_next_clue(@hints, old @hints, guest)
 
   clue = Clue.all.get(@hints.count(hint => hint.guest == guest)) else return
   @hints.push(Hint { guest, clue })
+}
+
+// One hint about the guest has been added, unless all four had been given.
+spec fn has_next_clue(hints: [Hint], before: [Hint], guest: Guest) -> Bool {
+  if count_about(before, guest) >= 4 { return hints == before }
+  hints.size == before.size + 1
+    and hints[..before.size] == before
+    and hints[before.size].guest == guest
 }

@@ -1,6 +1,6 @@
 // Hints follow the party's order, so each is about a guest whom the player could have reasoned out.
 import ./floor { Floor }
-import ./party { Guest, true_partner }
+import ./party { Guest, Party, true_partner }
 
 // Each hint about a couple gives away more than the one before.
 pub type Clue = guest | partner | outline | word
@@ -21,7 +21,7 @@ pub fn next_to_settle(floor: Floor) -> Guest? {
 
 // The guest isn't with their true partner, but everyone before them is. Of all who come after, that
 // partner is the only one whom they could dance with.
-spec fn is_next_step(floor: Floor, guest: Guest) -> Bool {
+pub spec fn is_next_step(floor: Floor, guest: Guest) -> Bool {
   names = floor.party.names
   guest < true_partner(guest) < names.size
     and floor.partner_of(guest) != true_partner(guest)
@@ -30,4 +30,29 @@ spec fn is_next_step(floor: Floor, guest: Guest) -> Bool {
       floor.party.dictionary.could_dance(names[guest], names[later])
         == (later == true_partner(guest))
     }
+}
+
+// The word that a hint outlines, and then gives away.
+pub fn hinted_word(party: Party, guest: Guest) -> Text {
+  require guest < party.names.size
+  claim never panics
+  claim party.dictionary.is_childhood_word(
+    result,
+    party.names[guest],
+    party.names[true_partner(guest)],
+  )
+
+  (name, partner) = (party.names[guest], party.names[true_partner(guest)])
+  party.dictionary.shared_word(name, partner) else panic("true partners share a word")
+}
+
+// A hint never sets the player back: whoever was rightly paired still is, and so is one more guest.
+pub proof fn hints_lead_on(before: Floor, after: Floor, guest: Guest, word: Str) {
+  require is_next_step(before, guest)
+  require after.follows_pairing(before, guest, true_partner(guest), word)
+  claim every other in 0..before.dances.size {
+    if other == guest or before.partner_of(other) == true_partner(other) {
+      after.partner_of(other) == true_partner(other)
+    }
+  }
 }

@@ -1,4 +1,5 @@
 import test_tabs { css, open_tab }
+import ./hints { hinted_word }
 import ./night { nights_per_occasion }
 import ./party { count_pairings }
 
@@ -34,6 +35,7 @@ test "every night has one pairing, which everyday words reach, and has false lea
     expect count_pairings(guests, everyday) == 1
     links = guests.sum(guest => everyday[guest][..guest].count(is_match => is_match))
     expect links >= names.size - 1
+    expect guests.all(guest => everyday_words.has(hinted_word(party, Size(guest))))
   }
 
   expect lists.size == nights_per_occasion

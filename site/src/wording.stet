@@ -1,7 +1,7 @@
 // The sentences that the page works out.
 import ./evening { Evening }
 import ./floor { Couple, Floor, Refusal }
-import ./hints { Hint }
+import ./hints { Hint, hinted_word }
 import ./letters { places }
 import ./party { Guest, Party, true_partner }
 
@@ -53,7 +53,7 @@ pub fn prompt(chosen_count: Int, is_newcomer: Bool) -> Text {
 
 pub fn tell_hint(hint: Hint, party: Party) -> Text {
   (name, partner) = (party.names[hint.guest], party.names[true_partner(hint.guest)])
-  word = party.dictionary.shared_word(name, partner) else panic("true partners share a word")
+  word = hinted_word(party, hint.guest)
   match hint.clue {
     :guest if hint.guest == 0 => "Only one guest in the hall shares a word with {name}."
     :guest => "Apart from couples who are already right, only one guest shares a word with {name}."
