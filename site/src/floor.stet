@@ -100,14 +100,40 @@ pub spec fn Floor.follows_parting(self, before: Floor, guest: Guest) -> Bool {
 
 // Lists each dancing couple once, in the order of the chairs.
 pub fn Floor.couples(self) -> List<Couple> {
+  claim every couple in result { @has_couple(couple) }
+  claim every guest, dance in @dances {
+    dance is none or any couple in result { couple.first == guest or couple.second == guest }
+  }
+
+  claim every i, couple in result {
+    every earlier in 0..i { are_apart(result[earlier], couple) }
+  }
+
   var couples = List<Couple>()
-  for guest in @party.seating() {
+  seating = @party.seating()
+  for chair, guest in seating {
+    invariant every couple in couples { @has_couple(couple) and seating[..chair].has(couple.first) }
+    invariant every i, couple in couples {
+      every earlier in 0..i { are_apart(couples[earlier], couple) }
+    }
+
     dance = @dances[guest] else continue
     if couples.any(couple => couple.first == dance.partner) { continue }
     couples.push(Couple { first: guest, second: dance.partner, word: dance.word })
   }
 
   couples
+}
+
+spec fn Floor.has_couple(self, couple: Couple) -> Bool {
+  couple.first < @dances.size
+    and (@dances[couple.first] is some(dance)
+      and dance.partner == couple.second
+      and dance.word == couple.word)
+}
+
+spec fn are_apart(a: Couple, b: Couple) -> Bool {
+  a.first != b.first and a.first != b.second and a.second != b.first and a.second != b.second
 }
 
 pub fn Floor.is_full(self) -> Bool {

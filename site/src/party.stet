@@ -50,6 +50,15 @@ fn suits_only_next(dictionary: Dictionary, names: [Text], guest: Guest) -> Bool 
 
 // The guests sit in alphabetical order, since the party's own order would give the answer away.
 pub fn Party.seating(self) -> List<Guest> {
+  claim result.size == @names.size
+  claim every guest in result { guest < @names.size }
+  claim every guest in 0..@names.size { result.has(guest) }
+  claim every i, guest in result {
+    every earlier in 0..i { result[earlier] != guest }
+  }
+
+  claim every i in 1..result.size { @names[result[i - 1]] <= @names[result[i]] }
+
   List.filled_by(@names.size, guest => Size(guest)).sorted_by(guest => @names[guest][..])
 }
 
