@@ -62,6 +62,7 @@ pub fn Evening.new(take party: Party) -> Evening {
 // Pairs two guests and notes them on the card, which keeps the latest word for each couple.
 pub fn Evening.pair(edit self, take couple: Couple) {
   require couple.first < @floor.dances.size and couple.second < @floor.dances.size
+  claim never panics
   claim succeeds == old is_match(@floor.party, couple)
   claim if fails { identical(self, old self) }
   claim if succeeds {

@@ -41,6 +41,7 @@ pub fn Floor.partner_of(self, guest: Guest) -> Guest? { @dances[guest]?.partner 
 // Starts two guests dancing. Either may be cutting in, and then the old partner sits down.
 pub fn Floor.pair(edit self, first: Guest, second: Guest, word: Str) {
   require first < @dances.size and second < @dances.size
+  claim never panics
   spec names = old @party.names
   claim succeeds
     == (first != second
@@ -152,6 +153,22 @@ pub fn Floor.is_full(self) -> Bool {
 // Whether some guests are still sitting, and no two of them could dance.
 pub fn Floor.is_stuck(self) -> Bool {
   claim result == (not @is_full() and every guest in 0..@dances.size { not @could_stand_up(guest) })
+
+  // The player is never told to cut in while two sitters could dance, whichever is picked first.
+  claim every first, one in @dances {
+    every second, other in @dances {
+      if result and first != second and one is none and other is none {
+        not @party.dictionary.could_dance(@party.names[first], @party.names[second])
+      }
+    }
+  }
+
+  // Nor are they told so while every couple on the floor is right.
+  claim if result {
+    any guest, dance in @dances {
+      dance is not none and @partner_of(guest) != true_partner(guest)
+    }
+  }
 
   for guest in 0..@dances.size {
     if @has_sitting_match(guest) { return false }

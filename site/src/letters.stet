@@ -9,6 +9,31 @@ pub spec fn is_hidden(word: [u8], name: [u8]) -> Bool {
   (word[0] == name[0] and is_hidden(word[1..], name[1..])) or is_hidden(word, name[1..])
 }
 
+// Every other claim takes `is_hidden` on trust, so this checks it against the rule in other words:
+// a word is hidden wherever its letters can be pointed to from left to right. `places` claims the
+// converse, since it points to them in any name that hides the word.
+pub proof fn letters_in_order_are_hidden(word: [u8], name: [u8], spots: [Int]) {
+  require spots.size == word.size
+  require every i, spot in spots { 0 <= spot < name.size and name[spot] == word[i] }
+  require every i in 1..spots.size { spots[i - 1] < spots[i] }
+  claim is_hidden(word, name)
+
+  hidden_from(word, name, spots, 0, 0)
+}
+
+proof fn hidden_from(word: [u8], name: [u8], spots: [Int], found: Int, at: Int) {
+  require spots.size == word.size and 0 <= found <= word.size and 0 <= at <= name.size
+  require every i, spot in spots { 0 <= spot < name.size and name[spot] == word[i] }
+  require every i in 1..spots.size { spots[i - 1] < spots[i] }
+  require found == word.size or at <= spots[found]
+  claim is_hidden(word[found..], name[at..])
+  decreases name.size - at
+
+  if found < word.size {
+    hidden_from(word, name, spots, if spots[found] == at { found + 1 } else { found }, at + 1)
+  }
+}
+
 // This is why the search can take the first letter that fits, and never has to go back.
 proof fn rest_is_hidden(word: [u8], name: [u8]) {
   require word.size > 0
