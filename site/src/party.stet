@@ -12,6 +12,15 @@ pub type Party { pub readonly dictionary: Dictionary, pub readonly names: List<T
   claim @names.size % 2 == 0
   claim every guest in 0..@names.size { unravels_at(@dictionary, @names, guest) }
 
+  // Saves and views tell the guests apart by name.
+  claim are_distinct(@names)
+
+spec fn are_distinct(names: [Text]) -> Bool {
+  every guest, name in names {
+    every earlier in 0..guest { names[earlier] != name }
+  }
+}
+
 // Among the guests who come later, the first of each couple could dance with the second alone.
 spec fn unravels_at(dictionary: Dictionary, names: [Text], guest: Int) -> Bool {
   guest % 2 == 1 or every later in guest + 1..names.size {
@@ -19,10 +28,12 @@ spec fn unravels_at(dictionary: Dictionary, names: [Text], guest: Int) -> Bool {
   }
 }
 
-// Returns none unless the names unravel in the order given. This is the only way to make a Party.
+// Returns none unless the names all differ, and unravel in the order given. This is the only way to
+// make a Party.
 pub fn Party.of(take dictionary: Dictionary, take names: List<Text>) -> Party? {
   claim (result is not none)
     == (names.size % 2 == 0
+      and are_distinct(names)
       and every guest in 0..names.size { unravels_at(dictionary, names, guest) })
   claim if result is some(party) {
     identical(party.dictionary, dictionary) and party.names == names
@@ -30,6 +41,7 @@ pub fn Party.of(take dictionary: Dictionary, take names: List<Text>) -> Party? {
 
   if names.size % 2 == 1 { return none }
   for guest in 0..names.size {
+    if names[..guest].has(names[guest]) { return none }
     if guest % 2 == 0 and not suits_only_next(dictionary, names, guest) { return none }
   }
 

@@ -26,6 +26,10 @@ test "a list with somebody left over is refused" {
   expect party_of(["PANT"], ["PLANET", "PAINTER", "MUSHROOM", "CARDIGAN"]) is none
 }
 
+test "a name can't be invited twice, since a save couldn't tell the two apart" {
+  expect party_of(["PANT"], ["PLANET", "PLANET"]) is none
+}
+
 test "one more known word can allow a second pairing, and then the list is refused" {
   names: List<Text> = ["PLANKS", "PLANET", "PAINTER", "PAINS"]
   expect party_of(["PLAN", "PANT", "PAIN"], names) is not none
@@ -37,7 +41,7 @@ type Position = Int where 0 <= it < 6
 test "whoever suits whom, a list that's accepted has one pairing" (
   extra: List<(Position, Position)>,
 ) {
-  var names: List<Text> = ["", "", "", "", "", ""], words = List<Text>()
+  var names: List<Text> = ["0", "1", "2", "3", "4", "5"], words = List<Text>()
   var are_matched = List.filled(6, List.filled(6, false))
   for i, (first, second) in [(0, 1), (2, 3), (4, 5)]
       + extra.map(pair => (Int(pair.0), Int(pair.1))) {
