@@ -5,6 +5,7 @@ import ./evening { Evening }
 import ./floor { Couple }
 import ./invitations { party_for }
 import ./night { Night, Occasion, first_night }
+import ./party { Party }
 
 data Match { first: Text, second: Text, word: Text, is_dancing: Bool }
 pub Match is Json
@@ -18,6 +19,12 @@ pub data Diary { entries: List<Entry> = [] }
 pub Diary is Json
 
 pub fn Diary.write(edit self, night: Night, evening: Evening) {
+  claim @entry_for(night) is some(entry) and entry.records(evening)
+  claim @latest_night() == night
+
+  // Playing one night never costs the player their progress on another.
+  claim every other: Night { other == night or @entry_for(other) == old @entry_for(other) }
+
   names = evening.floor.party.names
   matches = evening.card.map(couple => Match {
     first: names[couple.first],
@@ -34,21 +41,114 @@ pub fn Diary.evening_of(self, night: Night) -> Evening {
   // Whatever was saved, the guests and the words are the night's own.
   claim identical(result.floor.party, party_for(night))
 
+  // An evening that was written reads back with the same dancers, card and hints.
+  claim every saved: Evening {
+    if @entry_for(night) is some(entry) and entry.is_save_of(saved, result.floor.party) {
+      result.floor.dances == saved.floor.dances
+        and result.card == saved.card
+        and result.hints == saved.hints
+    }
+  }
+
   var evening = Evening(party_for(night))
-  entry = @entries.first_where(entry => entry.night == night) else return evening
+  entry = @entry_for(night) else return evening
 
   // Every match goes on the card first, since pairing a later one could part an earlier one.
-  for found in entry.matches { replay(edit evening, found) }
+  restore_card(edit evening, entry)
+  restore_dancers(edit evening, entry)
+  restore_hints(edit evening, entry)
+  evening
+}
+
+fn Diary.entry_for(self, night: Night) -> read Entry? {
+  @entries.first_where(entry => entry.night == night)
+}
+
+// The entry has the evening's card and hints, with names in place of positions.
+spec fn Entry.records(self, evening: Evening) -> Bool {
+  names = evening.floor.party.names
+  @matches.size == evening.card.size
+    and (every line, couple in evening.card { @matches[line].records(couple, evening) })
+    and @hinted.size == evening.hints.size
+    and every i, hint in evening.hints { @hinted[i] == names[hint.guest] }
+}
+
+spec fn Match.records(self, couple: Couple, evening: Evening) -> Bool {
+  names = evening.floor.party.names
+  couple.first < names.size
+    and couple.second < names.size
+    and @first == names[couple.first]
+    and @second == names[couple.second]
+    and @word == couple.word
+    and @is_dancing == (evening.floor.dances[couple.first]?.partner == couple.second)
+}
+
+spec fn Entry.is_save_of(self, saved: Evening, party: Party) -> Bool {
+  identical(saved.floor.party, party) and @records(saved)
+}
+
+fn restore_card(edit evening: Evening, entry: Entry) {
+  proved require evening.card.is_empty()
+  claim identical(evening.floor.party, old evening.floor.party)
+    and evening.hints == old evening.hints
+  claim every dance in evening.floor.dances { dance is none }
+  claim every saved: Evening {
+    if entry.is_save_of(saved, evening.floor.party) { evening.card == saved.card }
+  }
+
+  for line, found in entry.matches {
+    invariant every saved: Evening {
+      if entry.is_save_of(saved, evening.floor.party) { evening.card == saved.card[..line] }
+    }
+
+    replay(edit evening, found)
+  }
+
   for guest in 0..evening.floor.dances.size { evening.part(guest) }
-  for found in entry.matches {
+}
+
+fn restore_dancers(edit evening: Evening, entry: Entry) {
+  proved require every dance in evening.floor.dances { dance is none }
+  claim identical(evening.floor.party, old evening.floor.party)
+    and evening.hints == old evening.hints
+  claim every saved: Evening {
+    if entry.is_save_of(saved, evening.floor.party) and old evening.card == saved.card {
+      evening.card == saved.card and evening.floor.dances == saved.floor.dances
+    }
+  }
+
+  for line, found in entry.matches {
+    invariant every saved: Evening {
+      if entry.is_save_of(saved, evening.floor.party) and old evening.card == saved.card {
+        evening.card == saved.card
+          and (every guest, dance in evening.floor.dances {
+            dance is none or dance == saved.floor.dances[guest]
+          })
+          and every earlier in 0..line {
+            not entry.matches[earlier].is_dancing
+              or evening.floor.dances[saved.card[earlier].first] is not none
+          }
+      }
+    }
+
     if found.is_dancing { replay(edit evening, found) }
   }
+}
 
-  for name in entry.hinted {
-    if evening.floor.party.names.find(name) is some(guest) { evening.take_hint_about(guest) }
+fn restore_hints(edit evening: Evening, entry: Entry) {
+  proved require evening.hints.is_empty()
+  claim identical(evening.floor, old evening.floor) and evening.card == old evening.card
+  claim every saved: Evening {
+    if entry.is_save_of(saved, evening.floor.party) { evening.hints == saved.hints }
   }
 
-  evening
+  for i, name in entry.hinted {
+    invariant every saved: Evening {
+      if entry.is_save_of(saved, evening.floor.party) { evening.hints == saved.hints[..i] }
+    }
+
+    if evening.floor.party.names.find(name) is some(guest) { evening.take_hint_about(guest) }
+  }
 }
 
 // A match that the rules refuse is left out.

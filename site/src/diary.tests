@@ -42,6 +42,33 @@ test "a forged entry can't break a rule" {
   expect evening.card.size == 2 and evening.hints.is_empty()
 }
 
+// This is what the first release left in a player's browser.
+const published_save = [
+  `{"entries":[{"night":{"occasion":"ball","number":13},"matches":[`,
+  `{"first":"MEMORABLE","second":"MARMALADE","word":"RALE","is_dancing":true},`,
+  `{"first":"OBSTACLE","second":"PORTABLE","word":"TALE","is_dancing":false}],`,
+  `"hinted":["NEWSPAPER","NEWSPAPER"]}]}`,
+].join("")
+
+test "a save from the first release still opens" with test_tabs {
+  tab = open_tab("/")
+  tab.store(:local, "reunion", published_save)
+  tab.visit("/")
+  expect tab.address() == "/?night=ball-13"
+  expect dancing(tab) == ["MARMALADE", "MEMORABLE"]
+  expect tab.texts(css(".card-line b")) == ["RALE", "TALE"]
+  expect remark(tab) == "NEWSPAPER is waiting for ENTERTAINER."
+}
+
+test "a saved match that no longer fits is dropped, and the rest are kept" with test_tabs {
+  (good, stale) = each(("OBSTACLE", "OBELISK"), ("PORTABLE", "PLANET"), ("TALE", "OTAL"))
+  tab = open_tab("/")
+  tab.store(:local, "reunion", published_save.replace(good, stale))
+  tab.visit("/")
+  expect dancing(tab) == ["MARMALADE", "MEMORABLE"]
+  expect tab.texts(css(".card-line b")) == ["RALE"]
+}
+
 test "a reload keeps the dancers, the card and the hint" with test_tabs {
   tab = open_tab("/")
   introduce(tab, "PLANET", "CLARINET", "lane")
@@ -102,4 +129,27 @@ test "starting over asks first" with test_tabs {
   tab.click("Start over")
   tab.reload()
   expect dancing(tab).is_empty() and tab.count(css(".card-line")) == 0
+}
+
+test "starting over erases tonight's hints, and no other night" with test_tabs {
+  tab = open_tab("/?night=ball-13")
+  introduce(tab, "MEMORABLE", "MARMALADE", "rale")
+  tab.visit("/?night=rehearsal-1")
+  introduce(tab, "PLANET", "PAINTER", "pant")
+  tab.click("Hint")
+  tab.click("Start this night over")
+  tab.click("Start over")
+  tab.reload()
+  expect remark(tab).starts_with("Pick two guests")
+  tab.visit("/?night=ball-13")
+  expect dancing(tab) == ["MARMALADE", "MEMORABLE"]
+}
+
+test "with storage full, a night's progress lasts while the page is open" with test_tabs {
+  tab = open_tab("/")
+  tab.set_storage_full(true)
+  introduce(tab, "PLANET", "PAINTER", "pant")
+  tab.click("Next night")
+  tab.click("Previous night")
+  expect dancing(tab) == ["PAINTER", "PLANET"]
 }
