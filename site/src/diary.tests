@@ -153,3 +153,46 @@ test "with storage full, a night's progress lasts while the page is open" with t
   tab.click("Previous night")
   expect dancing(tab) == ["PAINTER", "PLANET"]
 }
+
+// A tab that's frozen, or in the back/forward cache, isn't told of another tab's saves.
+test "a tab that missed another's moves doesn't erase them" with test_tabs {
+  move = each("pair", "sit down", "hint", "next night", "occasion")
+  tab = open_tab(match move {
+    "next night" => "/?night=ball-12"
+    "occasion" => "/?night=tea-1"
+    else => "/?night=ball-13"
+  })
+
+  if move == "sit down" { introduce(tab, "MEMORABLE", "MARMALADE", "rale") }
+  tab.store(:local, "reunion", published_save, is_heard: false)
+  match move {
+    "pair" => introduce(tab, "OBSTACLE", "PORTABLE", "tale")
+    "sit down" => tab.click("Sit down: MEMORABLE and MARMALADE")
+    "hint" => tab.click("Hint")
+    "next night" => tab.click("Next night")
+    else => tab.click(css("[role=tab]", showing: "Grand ball"))
+  }
+
+  if move == "pair" {
+    expect remark(tab) == "OBSTACLE and PORTABLE were both TALE once."
+  }
+
+  for _ in 0..2 {
+    expect tab.texts(css(".card-line b")) == ["RALE", "TALE"]
+    expect dancing(tab).size == match move {
+      "pair" => 4
+      "sit down" => 0
+      else => 2
+    }
+
+    tab.reload()
+  }
+}
+
+test "a stale button doesn't sit down a couple who have since cut in" with test_tabs {
+  tab = open_tab("/?night=ball-13")
+  introduce(tab, "MEMORABLE", "PORTABLE", "oral")
+  tab.store(:local, "reunion", published_save, is_heard: false)
+  tab.click("Sit down: MEMORABLE and PORTABLE")
+  expect dancing(tab) == ["MARMALADE", "MEMORABLE"]
+}

@@ -54,6 +54,7 @@ task show_night_in_address {
 }
 
 pub fn open(next: Night) {
+  catch_up()
   clear_choice()
   @night = next
   read_diary()
@@ -61,6 +62,7 @@ pub fn open(next: Night) {
 }
 
 pub fn open_occasion(occasion: Occasion) {
+  catch_up()
   if occasion != @night.occasion { open(@diary.value.latest_night_of(occasion)) }
 }
 
@@ -103,6 +105,7 @@ pub fn introduce() -> Bool {
 
 // Returns false, and tells the player why, if the couple's word won't do.
 pub fn start_dance(couple: Couple) -> Bool {
+  catch_up()
   announcement = wording.announce(couple, @floor)
   @evening.pair(couple) catch refusal {
     @answer = Remark { text: wording.explain_refusal(refusal, couple.word, @names), tone: :sorry }
@@ -116,13 +119,15 @@ pub fn start_dance(couple: Couple) -> Bool {
 }
 
 pub fn sit_down(couple: Couple) {
-  @evening.part(couple.first)
+  catch_up()
+  if @evening.is_dancing(couple) { @evening.part(couple.first) }
   write_diary()
   @answer = none
 }
 
 // Takes a further hint if there is one, and picks the guests that it names.
 pub fn ask_for_hint() {
+  catch_up()
   @evening.take_hint()
   write_diary()
   given = @evening.current_hint() else return
@@ -130,6 +135,10 @@ pub fn ask_for_hint() {
   @chosen.push(given.guest)
   if given.clue != :guest { @chosen.push(true_partner(given.guest)) }
 }
+
+// A frozen tab isn't told of other tabs' saves, and would write its stale evening over them. If
+// there's a newer diary, this runs `read_diary`.
+fn catch_up() { @diary.read_again() }
 
 fn read_diary() {
   @evening = @diary.value.evening_of(@night)
