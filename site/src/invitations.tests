@@ -4,7 +4,7 @@ import ./night { nights_per_occasion }
 import ./party { count_pairings }
 
 // This looks for each letter in what's left of the name, and shares no code with letters.stet.
-fn is_inside(word: Str, name: Str) -> Bool {
+pub fn is_inside(word: Str, name: Str) -> Bool {
   var from = 0
   for letter in word.bytes {
     from += (name.bytes[from..].find(letter) else return false) + 1
@@ -44,7 +44,7 @@ test "every night has one pairing, which everyday words reach, and has false lea
 // Each line has a night's code, and then its guests as they were first published.
 const guest_lists: Str = embed "golden/guest_lists.txt"
 
-fn published_guests(night: Night) -> List<Text> {
+pub fn published_guests(night: Night) -> List<Text> {
   for line in guest_lists.lines() {
     if line.strip_prefix("{night.code()} ") is some(names) {
       return names.words().list().map(name => Text(name))
