@@ -11,6 +11,9 @@ import ./introduction { Introduction }
 import ./music { MusicButton }
 import ./program { Program }
 
+// No handler erases a night's progress unless the player has said yes.
+claim before game.start_over() { dialog.confirm returned true }
+
 view Page() {
   <main class="reunion dark" on.keydown.escape={game.clear_choice()}>
     <header class="masthead">
