@@ -111,11 +111,29 @@ test "a third pick replaces the second, and a pick can be taken back" {
   expect chosen(tab).is_empty()
 }
 
+test "Escape clears both picks and the word, wherever the focus is" {
+  tab = open_tab("/")
+  tab.click("PLANET")
+  tab.click("PAINTER")
+  tab.type("Childhood word", "pan")
+  if each(true, false) { tab.click(css("h1")) }
+  tab.press("escape")
+  expect chosen(tab).is_empty() and tab.value("Childhood word") == ""
+}
+
 test "typing lights the word in every guest who carries it" {
   tab = open_tab("/")
   tab.type("Childhood word", "lane")
   expect tab.texts(css(".guest.carrier .name")) == ["CLARINET", "PLANET"]
   expect tab.texts(css(".guest .marked")).join("") == "LANELANE"
+}
+
+test "lighting starts with the second letter" {
+  tab = open_tab("/")
+  tab.type("Childhood word", "p")
+  expect tab.count(css(".guest.carrier")) == 0
+  tab.type("Childhood word", "pa")
+  expect tab.texts(css(".guest.carrier .name")) == ["PAINTER", "PLANET"]
 }
 
 test "the comparison dims unshared letters, and threads those that are found in both" {

@@ -63,3 +63,28 @@ test "hints alone get everyone at a grand ball dancing" {
   expect dancing(tab).size == 12 and tab.count(css(".couple")) == 6
   expect tab.texts(css(".summary")) == ["You reunited 6 couples, with no false leads and 24 hints."]
 }
+
+test "the summary tells false leads from true matches, whichever guest was picked first" {
+  tab = open_tab("/?night=ball-13")
+  introduce(tab, "MEMORABLE", "PORTABLE", "oral")
+  introduce(tab, "MARMALADE", "PORTABLE", "rale")
+  introduce(tab, "PORTABLE", "OBSTACLE", "tale")
+  for _ in 0..5 { follow_hints(tab) }
+  expect tab.texts(css(".summary")) == ["You reunited 6 couples, with 2 false leads and 20 hints."]
+}
+
+// The expected words come from a separate search of the word lists.
+test "the explanation of a longer night names every false lead" {
+  tab = open_tab("/?night=tea-1")
+  for _ in 0..3 { follow_hints(tab) }
+  expect tab.texts(css(".step")) == [
+    "SOLITAIRE could only dance with STALACTITE.",
+    "That left SPARKLER with only OBSTACLE.",
+    "That left TRAMPOLINE with only DRAINPIPE.",
+  ]
+
+  expect tab.texts(css(".flames")) == [
+    "STALACTITE also shares SALE with SPARKLER, SALE with OBSTACLE and TALE with TRAMPOLINE.",
+    "OBSTACLE also shares TALE with TRAMPOLINE.",
+  ]
+}

@@ -31,6 +31,16 @@ fn split_by_hand(text: Str) -> List<Text> {
     .map(word => Text(word))
 }
 
+// These are spelled backward, to spare the reader.
+test "the commonest obscenities are left out" {
+  for backward in [
+    "KCUF", "TIHS", "TNUC", "SSIP", "TAWT", "TULS", "EROHW", "KNAW", "ESRA", "HCTIB",
+  ] {
+    stem = backward.bytes.reversed()
+    expect not known_words.any(word => word.bytes.starts_with(stem) and word.size <= stem.size + 2)
+  }
+}
+
 // A saved match is dropped once its word is no longer known, even if no night's guests change.
 test "the lists haven't shrunk since they were published" {
   expect everyday_words.size >= 1494 and known_words.size >= 7585
