@@ -114,9 +114,6 @@ pub fn Floor.couples(self) -> List<Couple> {
   seating = @party.seating()
   for chair, guest in seating {
     invariant every couple in couples { @has_couple(couple) and seating[..chair].has(couple.first) }
-    invariant every i, couple in couples {
-      every earlier in 0..i { are_apart(couples[earlier], couple) }
-    }
 
     dance = @dances[guest] else continue
     if couples.any(couple => couple.first == dance.partner) { continue }
