@@ -11,34 +11,54 @@ It's written in Stet, whose pages are experimental, and needs Node 22.15 or late
 
 ## Playing
 
-- Pick any two guests, type their word, and press Enter. What you type lights up in every guest who carries it. A third pick replaces the second, and Escape clears both.
+- Pick any two guests, type their word, and press Enter. From its second letter, what you type lights up in every guest who carries it. A third pick replaces the second, and Escape clears both.
 - To change your mind, pair a dancer with someone new, and the old partner sits down. The dance card keeps each match that you've found.
 - Hint names a guest, then their partner, then the outline of their word, and then the word.
 - There are 100 nights each of 4, 6, 8 and 12 guests. Progress is saved in the browser, and a night's address brings a friend the same guests.
 
 ## The rules, and how they're kept
 
-These are proved, for any dictionary and any guests.
+### Proved
 
-- **A word is accepted exactly when** the guests are two different people, and it's in the dictionary, has at least four letters, and appears in order in both of them. A refused word leaves the floor as it was.
-- **Each guest has one partner at a time,** who dances with them alone. Cutting in sits the old partners down and disturbs nobody else.
-- **A party has exactly one pairing that includes everyone,** counting every word in its dictionary. The floor is full exactly when nobody is sitting, and then it has that pairing. The code that chooses guests isn't proved: each list is checked by proved code when its night is opened, and one that failed would stop the page.
-- **A dead end is found exactly when** some guests are sitting and no two of them share a word.
-- **The guest chosen for the next hint** isn't yet with their true partner, and could dance with nobody else, apart from guests who are already rightly paired.
+These hold for any dictionary and any guests. The claims about moves are on `Evening`, which is what the page calls.
+
+- **A word is accepted exactly when** the guests are two different people, and it's in the dictionary, has at least four letters, and appears in order in both of them. A refused word leaves the floor, the card and the hints as they were.
+- **Each guest has one partner at a time,** who dances with them alone. Cutting in sits the old partners down and disturbs nobody else. Nor does sitting a couple down, and a hint moves nobody.
+- **A party has exactly one pairing that includes everyone,** counting every word in its dictionary, and no name twice. The floor is full exactly when nobody is sitting, and then it has that pairing.
+- **A dead end is found exactly when** some guests are sitting and no two of them share a word. It's never found while every couple on the floor is right.
+- **The dance card** has only valid matches, one line for a couple, and a line for everyone who's dancing. Pairing, sitting down and hints never take a couple off it.
+- **A hint** is about a guest who isn't yet with their true partner, and could dance with nobody else, apart from guests who are already rightly paired. A guest's four hints come in order, the word that they give would be accepted, and pairing the two never parts a couple who were right.
+- **The seating** has each guest once, in alphabetical order, and the list of couples has each dancing couple once.
 - **The places found for a word's letters** in a name spell it, in order.
 
-These are only tested.
+These are about the game's own nights.
 
-- All 400 nights open, and a separate brute-force count finds one pairing in each. Everyday words are enough to reach it, and every night has false leads.
-- Everything that the page draws or says, including the wording of hints, the list of couples on the floor, the totals and the closing explanation.
-- Saving, reloading, several tabs at once, and damaged saves. A save is replayed through the proved rules, so it can't break them.
-- The layout, from 320 to 1440 pixels wide.
+- **A night is checked and played with all the known words,** and has its occasion's number of guests. No save, however damaged, changes its guests or words, or breaks a rule above.
+- **An evening that's written in the diary reads back** with the same dancers, card and hints, as long as the night's guests and words are the same. Writing one night leaves the others as they were.
+- **A night only starts over after a yes** in a confirming dialog. This one rests on Stet's experimental model of pages.
 
-The animations have only been looked at. The music's button and first bar are tested, but nobody has listened to it.
+The proofs stop at plain values. They don't cover reading the word files, what's drawn, which move a click makes and with which guests, or the diary's trip through JSON and the browser's storage. They're about calls that return, though pairing two of the guests and finding a hint's word are also proved never to panic.
+
+### Checked at run time
+
+The search that chooses guests isn't proved to end, or to find a good list. Each list is checked by proved code when its night is opened, and one that failed would stop the page.
+
+### Only tested
+
+- All 400 nights open, and a separate brute-force count finds one pairing in each. Everyday words are enough to reach it, hints give only those, and every night has false leads.
+- All 400 nights keep their published guests, both in native code and in the page's JavaScript.
+- The known words are all those in the two lists, each fits in the field, and the lists haven't shrunk. Only ten obscenities are looked for.
+- Everything that the page draws or says, including the wording of hints, the totals and the closing explanation. Eight shuffled games, each in two tabs, are compared with a plain model after every move.
+- That each move is saved, and reloading, several tabs at once, a tab that was frozen, full storage, damaged saves and a save from the first release. A browser has no lock on its storage, so of two moves in different tabs within a few milliseconds, one may be lost.
+- Links to a night, and the layout from 320 to 1440 pixels wide.
+
+Tests see which letters are marked to fade, but the animations have only been looked at. The music's button and one bar are tested, but nobody has listened to it.
 
 ## The words
 
 The lists in site/src/words were written for this game, and aren't a published dictionary, so a real word may be missing. The game knows about 7,500 short words, of which 1,500 count as everyday, and it leaves out obscenities. Guests are chosen from the lists by a seed, so **changing a list can change who comes to any night,** and saved matches that no longer fit are dropped.
+
+The published guests are in site/src/golden/guest_lists.txt. If an edit changes any, the test "every night keeps its guests" fails, and prints those nights' new lines. Put them in that file only if you mean old links to those nights to lead to other guests, and their saves to be lost.
 
 ## The code
 
@@ -46,7 +66,8 @@ The lists in site/src/words were written for this game, and aren't a published d
 |-|-|
 | letters, dictionary, party, floor, hints, evening | The rules and their claims, with no vars or views |
 | word_lists, night, invitations | The words, and how a night's guests are chosen |
-| diary, wording, looks, tune | Saving, sentences, faces and the waltz, as plain functions |
+| diary | What's saved, and its claims |
+| wording, looks, tune | Sentences, faces and the waltz, as plain functions |
 | game | The page's state, and the player's moves |
 | app, and the rest | The views, most with a style sheet of their own |
 
