@@ -196,3 +196,18 @@ test "a stale button doesn't sit down a couple who have since cut in" with test_
   tab.click("Sit down: MEMORABLE and PORTABLE")
   expect dancing(tab) == ["MARMALADE", "MEMORABLE"]
 }
+
+test "starting over works in a tab that missed another's moves" with test_tabs {
+  tab = open_tab("/?night=ball-13")
+  introduce(tab, "MEMORABLE", "MARMALADE", "rale")
+  tab.store(:local, "reunion", published_save, is_heard: false)
+  tab.click("Start this night over")
+  tab.click("Start over")
+  expect dancing(tab).is_empty() and tab.count(css(".card-line")) == 0
+
+  // The next save mustn't bring the erased evening back.
+  tab.click("Hint")
+  tab.reload()
+  expect dancing(tab).is_empty() and tab.count(css(".card-line")) == 0
+  expect remark(tab) == "Only one guest in the hall shares a word with NEWSPAPER."
+}
