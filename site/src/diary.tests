@@ -1,4 +1,4 @@
-import test_tabs { css, open_tab, wait }
+import test_tabs { css, open_tab, role, wait }
 import ./app { dancing, introduce, remark }
 
 type Seat = Size where it < 6
@@ -210,4 +210,52 @@ test "starting over works in a tab that missed another's moves" with test_tabs {
   tab.reload()
   expect dancing(tab).is_empty() and tab.count(css(".card-line")) == 0
   expect remark(tab) == "Only one guest in the hall shares a word with NEWSPAPER."
+}
+
+// The controls are found with the Tab key, so that one that's added later is tried too.
+test "whatever is pressed in a tab that missed a save, it shows what it saved" with test_tabs {
+  set_time_limit(2m)
+  is_won = each(false, true)
+  elsewhere = open_tab("/", browser: "elsewhere")
+  introduce(elsewhere, "PLANET", "PAINTER", "pant")
+  if is_won { introduce(elsewhere, "CHARIOT", "CLARINET", "cart") }
+  seen_save = elsewhere.stored(:local, "reunion")
+  control_count = elsewhere.count(css("button, input, [tabindex]"))
+  introduce(elsewhere, "PLANET", "CLARINET", "lane")
+  missed_save = elsewhere.stored(:local, "reunion")
+
+  tab = open_tab("/")
+  var erasures = 0
+  for steps in 0..control_count {
+    tab.store(:local, "reunion", seen_save)
+    tab.visit("/")
+    if not is_won {
+      tab.click("CHARIOT")
+      tab.click("CLARINET")
+      tab.type("Childhood word", "cart")
+    }
+
+    tab.store(:local, "reunion", missed_save, is_heard: false)
+    tab.focus(role(:tab, "Rehearsal 4 guests"))
+    for _ in 0..steps { tab.press("tab") }
+    tab.press("enter")
+    is_erased = tab.count(css("dialog button", text: "Start over")) == 1
+    if is_erased {
+      tab.click("Start over")
+      erasures += 1
+    }
+
+    if tab.stored(:local, "reunion") != missed_save {
+      shown = (dancing(tab), tab.texts(css(".card-line")))
+      tab.reload()
+      expect shown == (dancing(tab), tab.texts(css(".card-line")))
+    }
+
+    // The match that the tab missed is only lost if the player said yes to that.
+    tab.visit("/?night=rehearsal-1")
+    expect tab.texts(css(".card-line b")).has("LANE") == not is_erased
+  }
+
+  // Starting over is the last control, so the Tab key has been past all the others.
+  expect erasures > 0
 }
