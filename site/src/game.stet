@@ -67,6 +67,7 @@ pub fn open_occasion(occasion: Occasion) {
 }
 
 pub fn start_over() {
+  catch_up()
   clear_choice()
   @evening = Evening(party_for(@night))
   write_diary()
@@ -136,8 +137,9 @@ pub fn ask_for_hint() {
   if given.clue != :guest { @chosen.push(true_partner(given.guest)) }
 }
 
-// A frozen tab isn't told of other tabs' saves, and would write its stale evening over them. If
-// there's a newer diary, this runs `read_diary`.
+// A frozen tab may not be told of other tabs' saves. If there's a newer diary, this runs
+// `read_diary`. Call it before any change to the evening: saving would run `read_diary` too, and
+// that would take the change off the screen.
 fn catch_up() { @diary.read_again() }
 
 fn read_diary() {
