@@ -1,4 +1,5 @@
 import test_tabs { css, open_tab }
+import ./app { introduce }
 import ./finale { follow_hints }
 
 with test_tabs
@@ -22,4 +23,17 @@ test "on a laptop, all the guests and the form are in sight at once" {
   tab = open_tab("/?night=ball-13")
   tab.resize(1366, 650)
   expect tab.bounding_boxes(css(".guest, .desk")).all(box => box.y + box.height <= 650.0)
+}
+
+test "long names don't push the dance card's button off a small phone" {
+  tab = open_tab("/?night=ball-100")
+  tab.resize(320, 800)
+  introduce(tab, "POMEGRANATE", "HEADMASTER", "mate")
+  expect not tab.overflows_horizontally(css("html"))
+}
+
+test "a long word isn't printed over the names on the dance card" {
+  tab = open_tab("/?night=ball-100")
+  introduce(tab, "PLEASANT", "PHEASANT", "peasant")
+  expect not tab.overflows_horizontally(css(".card-line b"))
 }
