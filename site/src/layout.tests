@@ -1,6 +1,14 @@
+import json
 import test_tabs { css, open_tab }
 import ./app { introduce }
+import ./diary { Diary }
+import ./evening { Evening }
 import ./finale { follow_hints }
+import ./floor { Couple }
+import ./invitations { is_inside, party_for, published_guests }
+import ./night { Night, Occasion, nights_per_occasion }
+import ./party { true_partner }
+import ./word_lists { known_words }
 
 with test_tabs
 
@@ -36,4 +44,67 @@ test "a long word isn't printed over the names on the dance card" {
   tab = open_tab("/?night=ball-100")
   introduce(tab, "PLEASANT", "PHEASANT", "peasant")
   expect not tab.overflows_horizontally(css(".card-line b"))
+}
+
+// Every couple who could dance, each with their longest word.
+fn all_couples(names: [Text]) -> List<Couple> {
+  var couples = List<Couple>()
+  for second, name in names {
+    words = known_words.filter(word => is_inside(word, name))
+    for first in 0..second {
+      shared = words.filter(word => is_inside(word, names[first]))
+      word = shared.max_by(word => word.size) else continue
+      couples.push(Couple { first, second, word })
+    }
+  }
+
+  couples
+}
+
+// The size of the longest word, name, or word beside a name, that a night can put on the card.
+fn longest_on_card(night: Night, part: Str) -> Int? {
+  names = published_guests(night)
+  all_couples(names)
+    .map(couple => {
+      name_size = max(names[couple.first].size, names[couple.second].size)
+      match part {
+        "word" => Int(couple.word.size)
+        "name" => Int(name_size)
+        else => Int(couple.word.size) + name_size
+      }
+    })
+    .max()
+}
+
+// A save in which the night is won, and every false lead is on the card too.
+fn fullest_save(night: Night) -> Text {
+  party = party_for(night)
+  couples = all_couples(party.names)
+  var evening = Evening(party)
+  for couple in couples.sorted_by(couple => couple.second == true_partner(couple.first)) {
+    evening.pair(couple)
+  }
+
+  var diary = Diary {}
+  diary.write(night, evening)
+  json.encode(diary)
+}
+
+test "on the nights with the longest words and names, nothing spills out of its place" {
+  set_time_limit(2m)
+  occasion = each(Occasion.rehearsal, Occasion.tea, Occasion.supper, Occasion.ball)
+  nights = List.filled_by(nights_per_occasion, i => Night { occasion, number: i + 1 })
+  tab = open_tab("/")
+  for part in ["word", "name", "both"] {
+    night = nights.max_by(night => longest_on_card(night, part) else 0) else panic("no nights")
+    tab.store(:local, "reunion", fullest_save(night))
+    tab.visit("/")
+    expect tab.is_visible("Nobody is left sitting.")
+    for width in [320, 360, 480, 768, 1000, 1440] {
+      tab.resize(width, 800)
+      for place in ["html", ".guest", ".desk", ".paper", ".paper li", ".card-line > *"] {
+        expect not tab.overflows_horizontally(css(place))
+      }
+    }
+  }
 }
