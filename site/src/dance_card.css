@@ -1,10 +1,11 @@
-ul { margin: 0; padding: 0; list-style: none }
+/* The lines share their columns, so the first is as wide as the longest word. */
+ul { display: grid; grid-template-columns: auto 1fr auto; column-gap: 14px; margin: 0; padding: 0; list-style: none }
 
 .card-line {
   display: grid;
-  grid-template-columns: 5.2em 1fr auto;
+  grid-column: 1 / -1;
+  grid-template-columns: subgrid;
   align-items: center;
-  gap: 8px;
   margin: 0;
   padding: 6px 0;
   border-top: 1px solid #8e2f4830;
@@ -18,3 +19,9 @@ ul { margin: 0; padding: 0; list-style: none }
 
 footer { padding-top: 6px; text-align: center }
 footer button { color: #8e2f48 }
+
+/* A phone has no room for three columns, so the word goes above the names. */
+@media (max-width: 479px) {
+  ul { grid-template-columns: 1fr auto; column-gap: 8px }
+  .card-line button { grid-area: 1 / 2 / 3 }
+}
