@@ -4,6 +4,8 @@ import widgets/toasts
 import ./ballroom { Ballroom }
 import ./chairs { Chairs }
 import ./dance_card { DanceCard }
+import ./diary { Diary }
+import ./evening { Evening }
 import ./finale { Explanation, Finale }
 import ./game
 import ./help { HelpButton }
@@ -11,8 +13,10 @@ import ./introduction { Introduction }
 import ./music { MusicButton }
 import ./program { Program }
 
-// No handler erases a night's progress unless the player has said yes.
+// A night only starts over once the player has said yes. The only other way for the page to get a
+// new evening is to read it from the diary.
 claim before game.start_over() { dialog.confirm returned true }
+claim never uses Evening.new except [game.start_over, Diary.evening_of]
 
 view Page() {
   <main class="reunion dark" on.keydown.escape={game.clear_choice()}>

@@ -41,6 +41,11 @@ pub fn Diary.evening_of(self, night: Night) -> Evening {
   // Whatever was saved, the guests and the words are the night's own.
   claim identical(result.floor.party, party_for(night))
 
+  // A night that has never been played takes nothing from those that have.
+  claim if every entry in @entries { entry.night != night } {
+    result.card.is_empty() and result.hints.is_empty()
+  }
+
   // An evening that was written reads back with the same dancers, card and hints.
   claim every saved: Evening {
     if @entry_for(night) is some(entry) and entry.is_save_of(saved, result.floor.party) {
