@@ -9,6 +9,16 @@ A word puzzle in a web page. Elderly long words have come to a dance, and you pa
 
 It's written in Stet, whose pages are experimental, and needs Node 22.15 or later. It has only been tried in Chromium.
 
+## Open questions for the owner
+
+The spec doesn't settle these, so each is left as it is.
+
+- **Should a save that can't be read be reported?** One bad entry makes every night look unplayed, with no warning. The old text is kept in the browser under "reunion.unread", but the page doesn't offer it back. It could warn, and keep the entries that it can read.
+- **Should published nights be fixed for good?** Editing a word list can change a night's guests (see "The words"), and just stepping past that night then erases its old save. The page could read the published lists, but then no word could be added that gives one of them a second pairing.
+- **Should rare words be added?** RASE, RETE and ORLE are refused. Each would give some night a second pairing, as RASE would rehearsal-40.
+- **Should a night that's opened by a link be remembered?** It only is after a move. Open tea-37, look at Rehearsal and go back to Tea dance, and you're no longer at night 37. Remembering it at once would let any friend's link move the player's place.
+- **Should each night be saved separately?** All share one save, so of two moves in different tabs within about 20 milliseconds, one may be lost, even on different nights. And a tab whose save has failed stops saving if another tab saves first, though it says so.
+
 ## Playing
 
 - Pick any two guests, type their word, and press Enter. From its second letter, what you type lights up in every guest who carries it. A third pick replaces the second, and Escape clears both.
@@ -33,9 +43,9 @@ These hold for any dictionary and any guests. The claims about moves are on `Eve
 
 These are about the game's own nights.
 
-- **A night is checked and played with all the known words,** and has its occasion's number of guests. No save, however damaged, changes its guests or words, or breaks a rule above.
-- **An evening that's written in the diary reads back** with the same dancers, card and hints, as long as the night's guests and words are the same. Writing one night leaves the others as they were.
-- **A night only starts over after a yes** in a confirming dialog. This one rests on Stet's experimental model of pages.
+- **A night is checked and played with all the known words,** and has its occasion's number of guests. No save, however damaged, changes its guests or words, or breaks a rule above, but a damaged one can lose progress.
+- **An evening that's written in the diary reads back** with the same dancers, card and hints, as long as the night's guests and words are the same. Writing one night leaves the others as they were, and a night that was never written opens with an empty card and no hints.
+- **A night only starts over after a yes** in a confirming dialog. This one rests on Stet's experimental model of pages. That the yes erases the night, and that no other move saves an older evening over it, are only tested.
 
 The proofs stop at plain values. They don't cover reading the word files, what's drawn, which move a click makes and with which guests, or the diary's trip through JSON and the browser's storage. They're about calls that return, though pairing two of the guests and finding a hint's word are also proved never to panic.
 
@@ -49,8 +59,8 @@ The search that chooses guests isn't proved to end, or to find a good list. Each
 - All 400 nights keep their published guests, both in native code and in the page's JavaScript.
 - The known words are all those in the two lists, each fits in the field, and the lists haven't shrunk. Only ten obscenities are looked for.
 - Everything that the page draws or says, including the wording of hints, the totals and the closing explanation. Eight shuffled games, each in two tabs, are compared with a plain model after every move.
-- That each move is saved, and reloading, several tabs at once, a tab that was frozen, full storage, damaged saves and a save from the first release. A browser has no lock on its storage, so of two moves in different tabs within a few milliseconds, one may be lost.
-- Links to a night, and the layout from 320 to 1440 pixels wide.
+- That each move is saved, and reloading, several tabs at once, every control in a tab that missed a save, full storage, damaged saves and a save from the first release.
+- Links to a night, and the layout from 320 to 1440 pixels wide, on the nights with the longest words and names.
 
 Tests see which letters are marked to fade, but the animations have only been looked at. The music's button and one bar are tested, but nobody has listened to it.
 

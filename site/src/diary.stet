@@ -14,7 +14,7 @@ pub Match is Json
 data Entry { night: Night, matches: List<Match> = [], hinted: List<Text> = [] }
 pub Entry is Json
 
-// The entries are in the order of the player's latest visit to each night.
+// The entries are in the order in which they were last written.
 pub data Diary { entries: List<Entry> = [] }
 pub Diary is Json
 
