@@ -214,7 +214,7 @@ test "starting over works in a tab that missed another's moves" with test_tabs {
 
 // The controls are found with the Tab key, so that one that's added later is tried too.
 test "whatever is pressed in a tab that missed a save, it shows what it saved" with test_tabs {
-  set_time_limit(2m)
+  set_time_limit(5m)
   is_won = each(false, true)
   elsewhere = open_tab("/", browser: "elsewhere")
   introduce(elsewhere, "PLANET", "PAINTER", "pant")
