@@ -1,4 +1,4 @@
-import test_tabs { BrowserTab, open_tab, wait }
+import test_tabs { BrowserTab, css, open_blank_tab, open_tab, wait }
 import ./app { dancing, introduce, remark }
 
 with test_tabs
@@ -46,4 +46,99 @@ test "Dance with nobody picked asks for two guests" {
   tab = open_tab("/?night=rehearsal-1")
   tab.click("Dance")
   expect remark(tab) == "Pick two guests first."
+}
+
+type Way = mouse | finger | enter | space
+
+// Presses a point of the window, whatever is there, or else a key, wherever the focus is.
+fn press_by(tab: BrowserTab, way: Way, x: F64, y: F64) {
+  page = css("html")
+  scrolled = -tab.bounding_box(page).y
+  match way {
+    :mouse => {
+      tab.point_at(page, x, y + scrolled)
+      click_in_place(tab)
+    }
+    :finger => {
+      tab.finger_down(page, x, y + scrolled)
+      tab.finger_up()
+    }
+    :enter | :space => tab.press(way.name)
+  }
+}
+
+// Opens a tab in which one press of the control that's returned will pair CHARIOT and CLARINET.
+fn ready_to_pair(way: Way, control: Str, is_last_couple: Bool, browser: Str) -> (BrowserTab, Text) {
+  tab = open_blank_tab(browser: browser)
+  if way == :finger { tab.add_touch_screen() }
+  tab.resize(375, 667)
+  tab.visit("/")
+  if is_last_couple { introduce(tab, "PLANET", "PAINTER", "pant") }
+  prepare(tab, "CHARIOT", "CLARINET", "cart")
+  if control != "Dance again" { return (tab, control) }
+
+  tab.click("Dance")
+  tab.click("Sit down: CHARIOT and CLARINET")
+  (tab, "Dance again: CHARIOT and CLARINET")
+}
+
+// All that a player could notice: what's shown, the focus, the scrolling and what's saved.
+fn state_of(tab: BrowserTab) -> (Text, List<Text>, F64, Text?, Text?) {
+  scrolled = tab.bounding_box(css("html")).y
+  (tab.screen(), tab.texts(css(":focus")), scrolled, tab.stored(:local, "reunion"), tab.copied())
+}
+
+test "however a couple is paired, a double press leaves the page as a single one does" {
+  set_time_limit(3m)
+  (way, control) = each(
+    (Way.mouse, "Dance"),
+    (Way.finger, "Dance"),
+    (Way.enter, "Childhood word"),
+    (Way.enter, "Dance"),
+    (Way.space, "Dance"),
+    (Way.mouse, "Dance again"),
+    (Way.enter, "Dance again"),
+  )
+
+  is_last_couple = each(false, true)
+  states = [1, 2].map(presses => {
+    (tab, target) = ready_to_pair(way, control, is_last_couple, "{presses} presses")
+    tab.focus(target)
+    box = tab.bounding_box(target)
+    (x, y) = (box.x + box.width / 2.0, box.y + box.height / 2.0)
+    press_by(tab, way, x, y)
+    expect dancing(tab).has("CHARIOT")
+    wait(400ms)
+
+    // Nobody's hand is quite still.
+    if presses == 2 { press_by(tab, way, x + 3.0, y - 2.0) }
+    wait(1s)
+    state_of(tab)
+  })
+
+  expect states[0] == states[1]
+}
+
+test "a second later, the same press counts again" {
+  way = each(Way.mouse, Way.enter)
+  tab = open_tab("/")
+  prepare(tab, "PLANET", "PAINTER", "pant")
+  box = tab.bounding_box("Dance")
+  for said in ["PLANET and PAINTER were both PANT once.", "Pick two guests first."] {
+    press_by(tab, way, box.x + 10.0, box.y + 10.0)
+    expect remark(tab) == said
+    wait(1s)
+  }
+}
+
+test "Hint and the arrows count each press, even straight after a dance" {
+  tab = open_tab("/")
+  introduce(tab, "PLANET", "PAINTER", "pant")
+  tab.double_click("Hint")
+  expect remark(tab) == "CHARIOT is waiting for CLARINET."
+  tab.double_click("Next night")
+  expect tab.is_visible("Night 3")
+  tab.focus("Previous night")
+  for _ in 0..2 { tab.press("enter") }
+  expect tab.is_visible("Night 1")
 }
