@@ -22,6 +22,7 @@ The spec doesn't settle these, so each is left as it is.
 ## Playing
 
 - Pick any two guests, type their word, and press Enter. From its second letter, what you type lights up in every guest who carries it. A third pick replaces the second, and Escape clears both.
+- A press that pairs a couple counts once, whether it's on Dance, on "Dance again" or of a key. For 600 ms, the same key or a press within 20 pixels does nothing, whatever is there by then. Any other press ends that wait and works at once, and Hint and the arrows count each press.
 - To change your mind, pair a dancer with someone new, and the old partner sits down. The dance card keeps each match that you've found.
 - Hint names a guest, then their partner, then the outline of their word, and then the word.
 - There are 100 nights each of 4, 6, 8 and 12 guests. Progress is saved in the browser, and a night's address brings a friend the same guests.
@@ -60,6 +61,7 @@ The search that chooses guests isn't proved to end, or to find a good list. Each
 - The known words are all those in the two lists, each fits in the field, and the lists haven't shrunk. Only ten obscenities are looked for.
 - Everything that the page draws or says, including the wording of hints, the totals and the closing explanation. Eight shuffled games, each in two tabs, are compared with a plain model after every move.
 - That each move is saved, and reloading, several tabs at once, every control in a tab that missed a save, full storage, damaged saves and a save from the first release.
+- That a double press leaves the page as a single one does, by mouse, finger, Enter and Space.
 - Links to a night, and the layout from 320 to 1440 pixels wide, on the nights with the longest words and names.
 
 Tests see which letters are marked to fade, but the animations have only been looked at. The music's button and one bar are tested, but nobody has listened to it.
@@ -79,6 +81,7 @@ The published guests are in site/src/golden/guest_lists.txt. If an edit changes 
 | diary | What's saved, and its claims |
 | wording, looks, tune | Sentences, faces and the waltz, as plain functions |
 | game | The page's state, and the player's moves |
+| presses | Dropping the rest of a double press |
 | app, and the rest | The views, most with a style sheet of their own |
 
 The page uses Stet's look, icons, tabs, dialogs and toasts. It leaves out the combobox, since suggestions would give the words away; data_table, since the dance card is a short list with nothing to sort or filter; shortcuts, since the only keys are Enter and Escape; and tooltips, since nothing needs more than a button's own title.

@@ -8,6 +8,7 @@ import ./invitations { party_for }
 import ./looks { Look, look_of }
 import ./night { Night, Occasion, first_night }
 import ./party { Guest, true_partner }
+import ./presses
 import ./wording
 
 pub type Tone = plain | hint | glad | sorry
@@ -116,6 +117,7 @@ pub fn start_dance(couple: Couple) -> Bool {
   write_diary()
   clear_choice()
   @answer = Remark { text: announcement, tone: :glad }
+  presses.ignore_repeats()
   true
 }
 

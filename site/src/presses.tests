@@ -83,9 +83,10 @@ fn ready_to_pair(way: Way, control: Str, is_last_couple: Bool, browser: Str) -> 
 }
 
 // All that a player could notice: what's shown, the focus, the scrolling and what's saved.
-fn state_of(tab: BrowserTab) -> (Text, List<Text>, F64, Text?, Text?) {
+fn state_of(tab: BrowserTab) -> (Text, Text, F64, Text?, Text?) {
+  focused = if tab.count(css(":focus")) == 0 { "" } else { tab.name_of(css(":focus")) }
   scrolled = tab.bounding_box(css("html")).y
-  (tab.screen(), tab.texts(css(":focus")), scrolled, tab.stored(:local, "reunion"), tab.copied())
+  (tab.screen(), focused, scrolled, tab.stored(:local, "reunion"), tab.copied())
 }
 
 test "however a couple is paired, a double press leaves the page as a single one does" {
@@ -117,6 +118,18 @@ test "however a couple is paired, a double press leaves the page as a single one
   })
 
   expect states[0] == states[1]
+}
+
+test "a second press does nothing, however long it's held" {
+  tab = open_tab("/")
+  prepare(tab, "PLANET", "PAINTER", "pant")
+  tab.hover("Dance")
+  click_in_place(tab)
+  wait(400ms)
+  tab.pointer_down()
+  wait(1s)
+  tab.pointer_up()
+  expect remark(tab) == "PLANET and PAINTER were both PANT once."
 }
 
 test "a second later, the same press counts again" {
