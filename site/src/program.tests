@@ -35,3 +35,19 @@ test "a half-made introduction doesn't follow the player to a smaller party" {
   tab.click(css("[role=tab]", showing: "Rehearsal"))
   expect dancing(tab).size == 2
 }
+
+test "a night that was opened by a link is remembered once it's left" {
+  tab = open_tab("/?night=tea-37")
+  tab.click(css("[role=tab]", showing: "Rehearsal"))
+  if each(true, false) { tab.reload() }
+  tab.click(css("[role=tab]", showing: "Tea dance"))
+  expect tab.is_visible("Night 37")
+}
+
+test "opening a link and doing nothing leaves the player's place where it was" {
+  tab = open_tab("/?night=tea-6")
+  tab.click("Hint")
+  tab.visit("/?night=tea-37")
+  tab.visit("/")
+  expect tab.address() == "/?night=tea-6"
+}
