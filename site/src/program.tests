@@ -1,5 +1,7 @@
-import test_tabs { css, open_tab }
+import random
+import test_tabs { css, open_tab, wait }
 import ./app { chosen, dancing, introduce }
+import ./night { Night, Occasion, first_night }
 
 with test_tabs
 
@@ -50,4 +52,70 @@ test "opening a link and doing nothing leaves the player's place where it was" {
   tab.visit("/?night=tea-37")
   tab.visit("/")
   expect tab.address() == "/?night=tea-6"
+}
+
+type Step = link | plain_address | reload | occasion | next | previous | hint | leave_finale
+
+fn place_in(visited: [Night], occasion: Occasion) -> Night {
+  visited.last_where(night => night.occasion == occasion) else Night { occasion, number: 1 }
+}
+
+// `visited` is a plain model: each night that was played, or left or reached by a control.
+test "however the player wanders, the page and each occasion keep their place" {
+  set_time_limit(2m)
+  var rng = random.new(each(1..=4))
+  tab = open_tab("/")
+
+  // The first night is won, so that the finale's controls are tried too.
+  for (first, second, word) in [("PLANET", "PAINTER", "pant"), ("CHARIOT", "CLARINET", "cart")] {
+    introduce(tab, first, second, word)
+    wait(1s)
+  }
+
+  var here = first_night, visited: List<Night> = [first_night]
+  var steps = List<Step>.filled(12, :link) + List<Step>.filled(12, :occasion)
+  for _ in 0..3 { steps.extend(Step.all) }
+  rng.shuffle(edit steps)
+  for step in steps {
+    occasion = Occasion.all[rng.below(3)]
+    if step is :link | :leave_finale {
+      here = if step == :link {
+        Night { occasion, number: rng.below(100) + 1 }
+      } else {
+        first_night
+      }
+
+      tab.visit("/?night={here.code()}")
+    }
+
+    before = here
+    match step {
+      :link => {}
+      :reload => tab.reload()
+      :plain_address => {
+        tab.visit("/")
+        here = visited[visited.size - 1]
+      }
+      :occasion => {
+        tab.click(css("[role=tab]", showing: occasion.title))
+        if occasion != here.occasion { here = place_in(visited, occasion) }
+      }
+      :next | :previous => {
+        tab.click(if step == :next { "Next night" } else { "Previous night" })
+        here = here.plus(if step == :next { 1 } else { -1 })
+      }
+      :hint => if here != first_night {
+        tab.click("Hint")
+        visited.push(here)
+      }
+      :leave_finale => {
+        is_staying = occasion == :rehearsal
+        tab.click(if is_staying { "Play the next night" } else { "Try 6 guests" })
+        here = if is_staying { here.plus(1) } else { place_in(visited, :tea) }
+      }
+    }
+
+    if here != before and step != :plain_address { visited.extend([before, here]) }
+    expect tab.address() == "/?night={here.code()}"
+  }
 }
