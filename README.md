@@ -16,7 +16,6 @@ The spec doesn't settle these, so each is left as it is.
 - **Should a save that can't be read be reported?** One bad entry makes every night look unplayed, with no warning. The old text is kept in the browser under "reunion.unread", but the page doesn't offer it back. It could warn, and keep the entries that it can read.
 - **Should published nights be fixed for good?** Editing a word list can change a night's guests (see "The words"), and just stepping past that night then erases its old save. The page could read the published lists, but then no word could be added that gives one of them a second pairing.
 - **Should rare words be added?** RASE, RETE and ORLE are refused. Each would give some night a second pairing, as RASE would rehearsal-40.
-- **Should a night that's opened by a link be remembered?** It only is after a move. Open tea-37, look at Rehearsal and go back to Tea dance, and you're no longer at night 37. Remembering it at once would let any friend's link move the player's place.
 - **Should each night be saved separately?** All share one save, so of two moves in different tabs within about 20 milliseconds, one may be lost, even on different nights. And a tab whose save has failed stops saving if another tab saves first, though it says so.
 
 ## Playing
@@ -26,6 +25,7 @@ The spec doesn't settle these, so each is left as it is.
 - To change your mind, pair a dancer with someone new, and the old partner sits down. The dance card keeps each match that you've found.
 - Hint names a guest, then their partner, then the outline of their word, and then the word.
 - There are 100 nights each of 4, 6, 8 and 12 guests. Progress is saved in the browser, and a night's address brings a friend the same guests.
+- The plain address, and each occasion, opens at the night last visited. A night counts as visited when you make a move on it, or reach it or leave it by one of the page's controls. Opening a link and doing nothing leaves your place where it was.
 
 ## The rules, and how they're kept
 
@@ -62,7 +62,8 @@ The search that chooses guests isn't proved to end, or to find a good list. Each
 - Everything that the page draws or says, including the wording of hints, the totals and the closing explanation. Eight shuffled games, each in two tabs, are compared with a plain model after every move.
 - That each move is saved, and reloading, several tabs at once, every control in a tab that missed a save, full storage, damaged saves and a save from the first release.
 - That a double press leaves the page as a single one does, by mouse, finger, Enter and Space.
-- Links to a night, and the layout from 320 to 1440 pixels wide, on the nights with the longest words and names.
+- Links to a night, and which night was last visited, which four shuffled walks compare with a plain model.
+- The layout from 320 to 1440 pixels wide, on the nights with the longest words and names.
 
 Tests see which letters are marked to fade, but the animations have only been looked at. The music's button and one bar are tested, but nobody has listened to it.
 

@@ -54,8 +54,10 @@ task show_night_in_address {
   router.replace("?night={@night.code()}")
 }
 
+// The night that's left counts as visited too, since one that was opened by a link isn't saved yet.
 pub fn open(next: Night) {
   catch_up()
+  write_diary()
   clear_choice()
   @night = next
   read_diary()
