@@ -13,7 +13,6 @@ It's written in Stet, whose pages are experimental, and needs Node 22.15 or late
 
 The spec doesn't settle these, so each is left as it is.
 
-- **Should a save that can't be read be reported?** One bad entry makes every night look unplayed, with no warning. The old text is kept in the browser under "reunion.unread", but the page doesn't offer it back. It could warn, and keep the entries that it can read.
 - **Should published nights be fixed for good?** Editing a word list can change a night's guests (see "The words"), and just stepping past that night then erases its old save. The page could read the published lists, but then no word could be added that gives one of them a second pairing.
 - **Should rare words be added?** RASE, RETE and ORLE are refused. Each would give some night a second pairing, as RASE would rehearsal-40.
 - **Should each night be saved separately?** All share one save, so of two moves in different tabs within about 20 milliseconds, one may be lost, even on different nights. And a tab whose save has failed stops saving if another tab saves first, though it says so.
@@ -26,6 +25,12 @@ The spec doesn't settle these, so each is left as it is.
 - Hint names a guest, then their partner, then the outline of their word, and then the word.
 - There are 100 nights each of 4, 6, 8 and 12 guests. Progress is saved in the browser, and a night's address brings a friend the same guests.
 - The plain address, and each occasion, opens at the night last visited. A night counts as visited when you make a move on it, or reach it or leave it by one of the page's controls. Opening a link and doing nothing leaves your place where it was.
+
+## Saves
+
+- **Damage to one night's part of the save costs only that night.** Every night whose part can be read opens as it was left. If two parts name the same night, the one that suits its guests is kept. Nothing is guessed from a save that can't be parsed as a whole, though a tab that's already open keeps what it had.
+- **The page says when some saved progress couldn't be read,** until a later move has been saved. Changing the night counts as a move. That save first sets the damaged text aside in the browser, under "reunion.unread", then "reunion.unread.2" and so on. It isn't offered back.
+- **A match or a hint that can be read, but doesn't fit its night,** is dropped. The page gives the same warning, but only once that night is opened, and the text isn't set aside.
 
 ## The rules, and how they're kept
 
@@ -46,6 +51,8 @@ These are about the game's own nights.
 
 - **A night is checked and played with all the known words,** and has its occasion's number of guests. No save, however damaged, changes its guests or words, or breaks a rule above, but a damaged one can lose progress.
 - **An evening that's written in the diary reads back** with the same dancers, card and hints, as long as the night's guests and words are the same. Writing one night leaves the others as they were, and a night that was never written opens with an empty card and no hints.
+- **Of the entries that could be read from a damaged save,** one is kept for every night that they name, and none is made up. Reading them, and choosing between two for one night, are only tested.
+- **A night's entry is reported as not fitting exactly when** it differs from the evening that was read from it. Showing the warning is only tested.
 - **A night only starts over after a yes** in a confirming dialog. This one rests on Stet's experimental model of pages. That the yes erases the night, and that no other move saves an older evening over it, are only tested.
 
 The proofs stop at plain values. They don't cover reading the word files, what's drawn, which move a click makes and with which guests, or the diary's trip through JSON and the browser's storage. They're about calls that return, though pairing two of the guests and finding a hint's word are also proved never to panic.
@@ -60,7 +67,8 @@ The search that chooses guests isn't proved to end, or to find a good list. Each
 - All 400 nights keep their published guests, both in native code and in the page's JavaScript.
 - The known words are all those in the two lists, each fits in the field, and the lists haven't shrunk. Only ten obscenities are looked for.
 - Everything that the page draws or says, including the wording of hints, the totals and the closing explanation. Eight shuffled games, each in two tabs, are compared with a plain model after every move.
-- That each move is saved, and reloading, several tabs at once, every control in a tab that missed a save, full storage, damaged saves and a save from the first release.
+- That each move is saved, and reloading, several tabs at once, every control in a tab that missed a save, full storage and a save from the first release.
+- Damaged saves and their warning, with nine kinds of damage to each of three nights, and in tabs that are already open.
 - That a double press leaves the page as a single one does, by mouse, finger, Enter and Space.
 - Links to a night, and which night was last visited, which four shuffled walks compare with a plain model.
 - The layout from 320 to 1440 pixels wide, on the nights with the longest words and names.
@@ -79,7 +87,7 @@ The published guests are in site/src/golden/guest_lists.txt. If an edit changes 
 |-|-|
 | letters, dictionary, party, floor, hints, evening | The rules and their claims, with no vars or views |
 | word_lists, night, invitations | The words, and how a night's guests are chosen |
-| diary | What's saved, and its claims |
+| diary | What's saved, how a damaged save is salvaged, and their claims |
 | wording, looks, tune | Sentences, faces and the waltz, as plain functions |
 | game | The page's state, and the player's moves |
 | presses | Dropping the rest of a double press |

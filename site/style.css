@@ -38,6 +38,9 @@ h2 { font-family: var(--serif); letter-spacing: 0 }
 .left-wall { grid-area: left }
 .right-wall { grid-area: right }
 
+/* It lies over the ballroom's wall, so that no control moves when it goes. */
+.damage { grid-area: ballroom; place-self: start center; margin: 8px; border: 1px solid var(--gold) }
+
 /* The panel under the ballroom, which holds the form and then the finale. */
 .desk {
   grid-area: desk;

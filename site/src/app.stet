@@ -36,6 +36,11 @@ view Hall() {
 
   <div class="hall">
     <Ballroom/>
+    if game.warns_of_damage {
+      <p class="alert warning damage" role="alert">
+        "Some saved progress couldn't be read, but you can play on."
+      </p>
+    }
     <Chairs class="left-wall" aria-label="Guests on the left" guests={game.seating[..@half]}/>
     <Chairs class="right-wall" aria-label="Guests on the right" guests={game.seating[@half..]}/>
     if game.is_won and game.chosen.is_empty() { <Finale/> } else { <Introduction/> }

@@ -3,7 +3,7 @@ import ./app { dancing, introduce, remark }
 
 with test_tabs
 
-fn is_warned(tab: BrowserTab) -> Bool {
+pub fn is_warned(tab: BrowserTab) -> Bool {
   tab.is_visible("Some saved progress couldn't be read, but you can play on.")
 }
 

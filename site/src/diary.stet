@@ -18,6 +18,49 @@ pub Entry is Json
 pub data Diary { entries: List<Entry> = [] }
 pub Diary is Json
 
+// A diary whose entries are yet to be read, so that each can fail by itself.
+data RawDiary { entries: List<json.RawJson> }
+RawDiary is Json
+
+// Returns none if any part of the text is amiss. An unknown name counts, since a misspelled
+// "matches" would otherwise read as a night with none.
+pub fn Diary.from_sound_text(text: Str) -> Diary? {
+  diary = json.decode_strict<Diary>(text) catch _ { return none }
+  nights = Set.of(diary.entries.map(entry => entry.night))
+  if nights.size == diary.entries.size { diary } else { none }
+}
+
+// Keeps the nights of a damaged save that can be read. Returns none if it has no list of them.
+pub fn Diary.salvage(text: Str) -> Diary? {
+  raw = try json.try_decode<RawDiary>(text)
+  Diary.of(raw.entries.filter_map(entry => json.try_decode<Entry>(entry.text())))
+}
+
+// A damaged number can make two entries name one night, which then keeps the one that suits it.
+fn Diary.of(entries: [Entry]) -> Diary {
+  // Nothing is made up, and an entry is only left out for another of the same night.
+  claim every kept in result.entries { entries.has(kept) }
+  claim every entry in entries {
+    any kept in result.entries { kept.night == entry.night }
+  }
+
+  var diary = Diary {}
+  for entry in entries {
+    if diary.entry_for(entry.night) is some(rival) and rival.fit() >= entry.fit() { continue }
+    diary.entries.retain(other => other.night != entry.night)
+    diary.entries.push(entry)
+  }
+
+  diary
+}
+
+// Whether the rules accept all of the entry, and then how much of it they accept.
+fn Entry.fit(self) -> (Bool, Int) {
+  alone = Diary { entries: [self] }
+  evening = alone.evening_of(@night)
+  (not alone.has_more_than(@night, evening), evening.card.size + evening.hints.size)
+}
+
 pub fn Diary.write(edit self, night: Night, evening: Evening) {
   claim @entry_for(night) is some(entry) and entry.records(evening)
   claim @latest_night() == night
@@ -25,6 +68,11 @@ pub fn Diary.write(edit self, night: Night, evening: Evening) {
   // Playing one night never costs the player their progress on another.
   claim every other: Night { other == night or @entry_for(other) == old @entry_for(other) }
 
+  @entries.retain(entry => entry.night != night)
+  @entries.push(Entry.of(night, evening))
+}
+
+fn Entry.of(night: Night, evening: Evening) -> Entry {
   names = evening.floor.party.names
   matches = evening.card.map(couple => Match {
     first: names[couple.first],
@@ -33,8 +81,14 @@ pub fn Diary.write(edit self, night: Night, evening: Evening) {
     is_dancing: evening.is_dancing(couple),
   })
 
-  @entries.retain(entry => entry.night != night)
-  @entries.push(Entry { night, matches, hinted: evening.hints.map(hint => copy names[hint.guest]) })
+  Entry { night, matches, hinted: evening.hints.map(hint => copy names[hint.guest]) }
+}
+
+// Whether the night's entry has something that the rules left out when `evening` was read from it.
+pub fn Diary.has_more_than(self, night: Night, evening: Evening) -> Bool {
+  claim result == (@entry_for(night) is some(entry) and not entry.records(evening))
+
+  @entry_for(night) is some(entry) and entry != Entry.of(night, evening)
 }
 
 pub fn Diary.evening_of(self, night: Night) -> Evening {

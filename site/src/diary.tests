@@ -1,5 +1,6 @@
 import test_tabs { css, open_tab, role, wait }
 import ./app { dancing, introduce, remark }
+import ./damage { is_warned }
 
 type Seat = Size where it < 6
 type Move = pair(Seat, Seat) | part(Seat) | hint
@@ -58,6 +59,7 @@ test "a save from the first release still opens" with test_tabs {
   expect dancing(tab) == ["MARMALADE", "MEMORABLE"]
   expect tab.texts(css(".card-line b")) == ["RALE", "TALE"]
   expect remark(tab) == "NEWSPAPER is waiting for ENTERTAINER."
+  expect not is_warned(tab)
 }
 
 test "a saved match that no longer fits is dropped, and the rest are kept" with test_tabs {

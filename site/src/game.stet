@@ -14,10 +14,32 @@ import ./wording
 pub type Tone = plain | hint | glad | sorry
 pub data Remark { text: Text, tone: Tone }
 
-live diary = storage.slot("reunion", Diary {}, on.outside_change: read_diary())
+// A warning is unseen until the move that found the damage is over, so only a later move ends it.
+type Warning = off | unseen | seen
 
-pub var night = Night.from_code(router.query("night") else "") else @diary.value.latest_night()
-pub var evening = @diary.value.evening_of(@night)
+const save_key = "reunion"
+
+// The slot only reads a sound save, and sets any other aside before it saves over it.
+live slot = storage.slot(
+  save_key,
+  Diary {},
+  from_text: Diary.from_sound_text,
+  on.outside_change: take_outside_change(),
+)
+
+// The slot doesn't report another tab's text if it can't read it.
+live other_tabs = storage.watch(save_key, on.outside_change: catch_up())
+var damaged_text = unreadable_text()
+
+// After a failed save, the slot has what was salvaged and the moves since.
+live salvaged = if @slot.has_failed { none } else { Diary.salvage(try @damaged_text) }
+live diary = @salvaged else @slot.value
+
+pub var night = Night.from_code(router.query("night") else "") else @diary.latest_night()
+pub var evening = @diary.evening_of(@night)
+
+var warning: Warning = if has_damage() { :seen } else { :off }
+pub live warns_of_damage = @warning != :off
 
 // The guests who are being introduced, of whom there are two at most.
 pub var chosen: List<Guest> = []
@@ -54,6 +76,12 @@ task show_night_in_address {
   router.replace("?night={@night.code()}")
 }
 
+task note_warning_seen {
+  run while @warning == :unseen
+
+  @warning = :seen
+}
+
 // The night that's left counts as visited too, since one that was opened by a link isn't saved yet.
 pub fn open(next: Night) {
   catch_up()
@@ -66,7 +94,7 @@ pub fn open(next: Night) {
 
 pub fn open_occasion(occasion: Occasion) {
   catch_up()
-  if occasion != @night.occasion { open(@diary.value.latest_night_of(occasion)) }
+  if occasion != @night.occasion { open(@diary.latest_night_of(occasion)) }
 }
 
 pub fn start_over() {
@@ -144,14 +172,37 @@ pub fn ask_for_hint() {
 // A frozen tab may not be told of other tabs' saves. If there's a newer diary, this runs
 // `read_diary`. Call it before any change to the evening: saving would run `read_diary` too, and
 // that would take the change off the screen.
-fn catch_up() { @diary.read_again() }
+fn catch_up() {
+  @slot.read_again()
+  if unreadable_text() != @damaged_text { take_outside_change() }
+}
+
+fn take_outside_change() {
+  @damaged_text = unreadable_text()
+  @warning = :off
+  read_diary()
+}
 
 fn read_diary() {
-  @evening = @diary.value.evening_of(@night)
+  @evening = @diary.evening_of(@night)
   @answer = none
+  if has_damage() { @warning = :unseen }
 }
 
 fn write_diary() {
-  (tonight, so_far) = (@night, @evening)
-  @diary.change(it => it.write(tonight, so_far))
+  (tonight, so_far, rescued) = (@night, @evening, @salvaged)
+  @slot.change(it => {
+    if rescued is some(nights) { it = nights }
+    it.write(tonight, so_far)
+  })
+
+  @damaged_text = unreadable_text()
+  if @warning == :seen and not @slot.has_failed { @warning = :off }
 }
+
+fn unreadable_text() -> Text? {
+  if @slot.is_unreadable { Storage.get(:local, save_key) } else { none }
+}
+
+// Only tonight's entry is held against its guests, since choosing every night's would take seconds.
+fn has_damage() -> Bool { @damaged_text is not none or @diary.has_more_than(@night, @evening) }

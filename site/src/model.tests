@@ -3,6 +3,7 @@
 import random
 import test_tabs { BrowserTab, css, open_tab, wait }
 import ./app { introduce }
+import ./damage { is_warned }
 import ./invitations { is_inside, published_guests }
 import ./night { Night, NightNumber }
 import ./word_lists { known_words }
@@ -81,6 +82,7 @@ fn expect_to_show(tab: BrowserTab, model: Model) {
   has_match = model.matches.any(line => sitting.has(line.first) and sitting.has(line.second))
   expect tab.count(css(".stuck")) == if sitting.is_empty() or has_match { 0 } else { 1 }
   expect tab.is_visible("Why it had to be this way") == sitting.is_empty()
+  expect not is_warned(tab)
 }
 
 fn try_line(tab: BrowserTab, edit model: Model, line: Line) {
