@@ -9,14 +9,6 @@ A word puzzle in a web page. Elderly long words have come to a dance, and you pa
 
 It's written in Stet, whose pages are experimental, and needs Node 22.15 or later. It has only been tried in Chromium.
 
-## Open questions for the owner
-
-The spec doesn't settle these, so each is left as it is.
-
-- **Should published nights be fixed for good?** Editing a word list can change a night's guests (see "The words"), and just stepping past that night then erases its old save. The page could read the published lists, but then no word could be added that gives one of them a second pairing.
-- **Should rare words be added?** RASE, RETE and ORLE are refused. Each would give some night a second pairing, as RASE would rehearsal-40.
-- **Should each night be saved separately?** All share one save, so of two moves in different tabs within about 20 milliseconds, one may be lost, even on different nights. And a tab whose save has failed stops saving if another tab saves first, though it says so.
-
 ## Playing
 
 - Pick any two guests, type their word, and press Enter. From its second letter, what you type lights up in every guest who carries it. A third pick replaces the second, and Escape clears both.
@@ -31,6 +23,11 @@ The spec doesn't settle these, so each is left as it is.
 - **Damage to one night's part of the save costs only that night.** Every night whose part can be read opens as it was left. If two parts name the same night, the one that suits its guests is kept. Nothing is guessed from a save that can't be parsed as a whole, though a tab that's already open keeps what it had.
 - **The page says when some saved progress couldn't be read,** until a later move has been saved. Changing the night counts as a move. That save first sets the damaged text aside in the browser, under "reunion.unread", then "reunion.unread.2" and so on. It isn't offered back.
 - **A match or a hint that can be read, but doesn't fit its night,** is dropped. The page gives the same warning, but only once that night is opened, and the text isn't set aside.
+
+There are two limits, which are accepted.
+
+- All nights share one save, so of two moves in different tabs within about 20 milliseconds, one may be lost, even on different nights.
+- A tab whose save has failed may stay unsaved, as it does if another tab saves first. It shows a notice that says so.
 
 ## The rules, and how they're kept
 
@@ -77,9 +74,11 @@ Tests see which letters are marked to fade, but the animations have only been lo
 
 ## The words
 
-The lists in site/src/words were written for this game, and aren't a published dictionary, so a real word may be missing. The game knows about 7,500 short words, of which 1,500 count as everyday, and it leaves out obscenities. Guests are chosen from the lists by a seed, so **changing a list can change who comes to any night,** and saved matches that no longer fit are dropped.
+The lists in site/src/words were written for this game, and aren't a published dictionary, so a real word may be missing. The game knows about 7,500 short words, of which 1,500 count as everyday, and it leaves out obscenities.
 
-The published guests are in site/src/golden/guest_lists.txt. If an edit changes any, the test "every night keeps its guests" fails, and prints those nights' new lines. Put them in that file only if you mean old links to those nights to lead to other guests, and their saves to be lost.
+**The 400 published nights keep their guests for good.** Guests are chosen from the lists by a seed, so changing a list can change who comes to any night. An edit that would change a night's guests, or give it a second pairing, is not to be made. The published guests are in site/src/golden/guest_lists.txt, and if the test "every night keeps its guests" fails, undo the edit and leave that file alone.
+
+So RASE, RETE and ORLE stay refused. Each would give some night a second pairing, as RASE would rehearsal-40.
 
 ## The code
 

@@ -55,7 +55,7 @@ pub fn published_guests(night: Night) -> List<Text> {
 }
 
 // Links and saved games name a night by its number. If this fails, they now lead to other guests,
-// so read "The words" in README.md before you edit the golden file.
+// so undo the change and leave the golden file alone (see "The words" in README.md).
 test "every night keeps its guests" {
   set_time_limit(2m)
   var changed = List<Text>()
