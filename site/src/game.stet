@@ -205,4 +205,6 @@ fn unreadable_text() -> Text? {
 }
 
 // Only tonight's entry is held against its guests, since choosing every night's would take seconds.
-fn has_damage() -> Bool { @damaged_text is not none or @diary.has_more_than(@night, @evening) }
+fn has_damage() -> Bool {
+  @damaged_text is not none or @diary.has_more_than(@night, @evening)
+}
