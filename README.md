@@ -17,10 +17,30 @@ It's written in Stet, whose pages are experimental, and needs Node 22.15 or late
 - Hint names a guest, then their partner, then the outline of their word, and then the word.
 - There are 100 nights each of 4, 6, 8 and 12 guests. Progress is saved in the browser, and a night's address brings a friend the same guests.
 - The plain address, and each occasion, opens at the night last visited. A night counts as visited when you make a move on it, or reach it or leave it by one of the page's controls. Opening a link and doing nothing leaves your place where it was.
+- On a phone of 375 by 667, a fresh night opens with every name and the word field in view. The empty ballroom gives up its room to them, and takes it back for the first dance.
+- The closing explanation names together the guests who share the same word.
+
+## The guest book
+
+"Guest book" opens at tonight's occasion, with tonight pointed out. It shows any occasion's 100 nights, and how many are finished and starred. A starred night counts among the finished. Choosing a night opens it and counts as a visit, and a double press does no more than a single one. Just looking changes nothing. The arrow keys, Home and End move among the nights.
+
+| Mark | The night |
+|-|-|
+| Starred | was first finished with no hints. False leads cost nothing |
+| Finished | was first finished with hints, and the book gives how many |
+| Begun | has never been finished, but has a match on its card or has ever had a hint |
+| Unplayed | is any other, even if it's been visited |
+
+- **A night is finished at the moment when nobody is left sitting.** Its result counts every hint given on it until then, in any tab, including those erased by starting over. A hint that's given again after starting over counts again, and a press of Hint that gives nothing new doesn't count.
+- **The first finish is written for good,** since the ending gives the answer away. No move, in any tab, changes or removes it. Starting over still clears the floor, the card and the hints.
+- **The ending** sums up the present attempt, and shows the book's result. "Play the next night" goes to the occasion's next night that has never been finished, wrapping from 100 to 1. If there's none, the ending says so and offers the book. The arrows step by one.
+- **"Copy result"** copies the book's result and the night's link, on two lines, or shows them if the browser won't copy.
+- **The book and a copied result never give away a guest or a word.**
 
 ## Saves
 
-- **Damage to one night's part of the save costs only that night.** Every night whose part can be read opens as it was left. If two parts name the same night, the one that suits its guests is kept. Nothing is guessed from a save that can't be parsed as a whole, though a tab that's already open keeps what it had.
+- **A sound save from any earlier version** opens with the same dancers, card and hints, and no warning. In one from before the book, a night with a full floor is finished, with the hints that were saved. Any other has never been finished, and its saved hints count.
+- **Damage to one night's part of the save costs only that night,** and only that night's mark. Every night whose part can be read opens as it was left. If two parts name the same night, the one that suits its guests is kept. Nothing is guessed from a save that can't be parsed as a whole, though a tab that's already open keeps what it had.
 - **The page says when some saved progress couldn't be read,** until a later move has been saved. Changing the night counts as a move. That save first sets the damaged text aside in the browser, under "reunion.unread", then "reunion.unread.2" and so on. It isn't offered back.
 - **A match or a hint that can be read, but doesn't fit its night,** is dropped. The page gives the same warning, but only once that night is opened, and the text isn't set aside.
 
