@@ -8,6 +8,15 @@ fn win_first_night(tab: BrowserTab) {
   introduce(tab, "CLARINET", "CHARIOT", "cart")
 }
 
+pub const ball_13_couples: List<(Text, Text, Text)> = [
+  ("NEWSPAPER", "ENTERTAINER", "NEAR"),
+  ("BRANDYWINE", "NIGHTINGALE", "NINE"),
+  ("OBSTACLE", "PORTABLE", "TALE"),
+  ("PERFORMER", "SEMAPHORE", "PORE"),
+  ("MEMORABLE", "MARMALADE", "MALE"),
+  ("MARIONETTE", "MOUNTAIN", "MAIN"),
+]
+
 // Takes all four hints for one couple, and types the word that the last gives away.
 pub fn follow_hints(tab: BrowserTab) {
   for _ in 0..4 { tab.click("Hint") }
@@ -84,7 +93,14 @@ test "the explanation of a longer night names every false lead" {
   ]
 
   expect tab.texts(css(".flames")) == [
-    "STALACTITE also shares SALE with SPARKLER, SALE with OBSTACLE and TALE with TRAMPOLINE.",
+    "STALACTITE also shares SALE with SPARKLER and OBSTACLE, and TALE with TRAMPOLINE.",
     "OBSTACLE also shares TALE with TRAMPOLINE.",
   ]
+}
+
+test "the explanation names together the guests who share the same word" {
+  tab = open_tab("/?night=ball-13")
+  for (first, second, word) in ball_13_couples { introduce(tab, first, second, word) }
+  expect tab.texts(css(".flames"))[0]
+    == "ENTERTAINER also shares NINE with BRANDYWINE and NIGHTINGALE."
 }

@@ -78,22 +78,27 @@ fn count_of(count: Int, one: Str, several: Str) -> Text {
   if count == 0 { "no {several}" } else { count.with_noun(one, several) }
 }
 
-// Names the guests later in the party whom this one could also have danced with.
+// Names the guests later in the party whom this one could also have danced with, word by word.
 pub fn old_flames(party: Party, guest: Guest) -> Text? {
   name = party.names[guest]
-  var flames = List<Text>()
+  var sharers = Map<Text, List<Text>>()
   for other in party.names[guest + 1..] {
     if party.dictionary.shared_word(name, other) is some(word) {
-      flames.push("{word} with {other}")
+      sharers.get_or_insert(word, []).push(other)
     }
   }
 
-  if flames.is_empty() { none } else { "{name} also shares {list_of(flames)}." }
+  if sharers.is_empty() { return none }
+  flames = sharers.map((word, others) => "{word} with {list_of(others)}")
+
+  // A comma tells the "and" between two words from one between two names.
+  last_joint = if sharers.any((_, others) => others.size > 1) { ", and " } else { " and " }
+  "{name} also shares {list_of(flames, last_joint: last_joint)}."
 }
 
-fn list_of(items: [Text]) -> Text {
+fn list_of(items: [Text], last_joint: Str = " and ") -> Text {
   if items.size < 2 { return items.join("") }
-  "{items[..items.size - 1].join(", ")} and {items[items.size - 1]}"
+  "{items[..items.size - 1].join(", ")}{last_joint}{items[items.size - 1]}"
 }
 
 expect list_of(["A", "B", "C"]) == "A, B and C"
