@@ -81,10 +81,13 @@ h2 { font-family: var(--serif); letter-spacing: 0 }
   .desk { gap: 6px; padding: 8px 8px 6px }
 
   .hall {
+    --portrait-width: clamp(26px, 8vw, 44px);
     grid-template: "ballroom ballroom" "left right" "desk desk" / minmax(0, 1fr) minmax(0, 1fr);
     gap: 8px 6px;
   }
 }
+
+@media (max-width: 479px) and (max-height: 799px) { .hall.crowded { --portrait-width: 20px } }
 
 /* The form stays in reach while the player scrolls through the guests. */
 @media (max-width: 999px) and (min-height: 560px) {

@@ -34,7 +34,7 @@ view Page() {
 view Hall() {
   live half = game.seating.size / 2
 
-  <div class="hall">
+  <div class="hall" class.crowded={@half > 4} style.--rows={@half}>
     <Ballroom/>
     if game.warns_of_damage {
       <p class="alert warning damage" role="alert">

@@ -12,6 +12,14 @@ svg {
 @media (min-width: 1000px) { svg { max-height: max(270px, 100dvh - 335px) } }
 @media (max-width: 999px) { svg { max-height: max(46vw, 30dvh) } }
 
+/* On a phone, an empty floor only gets the room that the masthead, the guests and the form leave. */
+@media (max-width: 479px) {
+  svg.vacant {
+    --guests-height: var(--rows) * (var(--portrait-width) * 1.5 + 14px);
+    max-height: clamp(22vw, 100dvh - 330px - var(--guests-height), max(46vw, 30dvh));
+  }
+}
+
 text { fill: var(--cream); font-family: var(--serif); text-anchor: middle }
 .caption { font-size: 22px; font-style: italic }
 

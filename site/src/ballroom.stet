@@ -29,6 +29,7 @@ pub view Ballroom() {
 
   <svg
     id="ballroom"
+    class.vacant={game.couples.is_empty()}
     tabindex="-1"
     viewBox="0 0 640 400"
     preserveAspectRatio="xMidYMax slice"

@@ -1,9 +1,9 @@
 import json
-import test_tabs { css, open_tab }
+import test_tabs { BrowserTab, css, open_tab, wait }
 import ./app { introduce }
 import ./diary { Diary }
 import ./evening { Evening }
-import ./finale { follow_hints }
+import ./finale { ball_13_couples, follow_hints }
 import ./floor { Couple }
 import ./invitations { is_inside, party_for, published_guests }
 import ./night { Night, Occasion, nights_per_occasion }
@@ -31,6 +31,43 @@ test "on a laptop, all the guests and the form are in sight at once" {
   tab = open_tab("/?night=ball-13")
   tab.resize(1366, 650)
   expect tab.bounding_boxes(css(".guest, .desk")).all(box => box.y + box.height <= 650.0)
+}
+
+// The form is the only thing that can lie over the guests.
+fn expect_all_in_view(tab: BrowserTab, height: F64) {
+  form = tab.bounding_box(css(".desk"))
+  expect tab.bounding_boxes(css(".guest")).all(box => box.y >= 0.0 and box.y + box.height <= form.y)
+  field = tab.bounding_box("Childhood word")
+  expect field.y + field.height <= height
+}
+
+test "on a phone, a fresh night opens with every name and the word field in view" {
+  set_time_limit(2m)
+  tab = open_tab("/")
+  for (width, height) in [(375, 667), (360, 740), (390, 844)] {
+    tab.resize(width, height)
+    for code in ["rehearsal-1", "tea-1", "supper-1", "ball-13"] {
+      tab.visit("/?night={code}")
+      expect_all_in_view(tab, F64(height))
+    }
+  }
+}
+
+test "on a phone, each new dance is seen, and the next ball opens with everyone in view" {
+  set_time_limit(2m)
+  tab = open_tab("/?night=ball-13")
+  tab.resize(375, 667)
+  for (first, second, word) in ball_13_couples {
+    introduce(tab, first, second, word)
+    wait(1s)
+    room = tab.bounding_box(css("#ballroom"))
+    expect room.y >= 0.0 and room.y + room.height <= tab.bounding_box(css(".desk")).y
+    expect tab.bounding_boxes(css(".dancer")).all(box => box.y >= room.y)
+  }
+
+  tab.focus("Start this night over")
+  tab.click("Play the next night")
+  expect_all_in_view(tab, 667.0)
 }
 
 test "long names don't push the dance card's button off a small phone" {
