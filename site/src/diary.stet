@@ -1,18 +1,43 @@
 // What's saved between visits. Guests are saved by name, and a page is read back by playing its
 // moves again, so a save that's stale or has been tampered with can't break a rule.
+import crc
 import json { Json }
 import ./evening { Evening }
 import ./floor { Couple }
 import ./invitations { party_for }
+import ./marks { Record }
 import ./night { Night, Occasion, first_night }
 import ./party { Party }
 
 data Match { first: Text, second: Text, word: Text, is_dancing: Bool }
 pub Match is Json
 
-// `hinted` names a guest once for each hint that was about them.
-data Entry { night: Night, matches: List<Match> = [], hinted: List<Text> = [] }
+data Entry {
+  night: Night,
+  matches: List<Match> = [],
+
+  // This names a guest once for each hint that was about them.
+  hinted: List<Text> = [],
+
+  // The guest book's part, which an entry from before the book lacks. It outlasts the moves that
+  // led to it, so it can't be checked by playing them again, and is sealed instead.
+  all_hints: Size = 0,
+  first_finish: Size? = none,
+  seal: u32? = none,
+}
+
 pub Entry is Json
+
+// The night is sealed in too, so that a damaged number can't hand its star to another night.
+fn seal_for(night: Night, all_hints: Size, first_finish: Size?) -> u32 {
+  finish = if first_finish is some(hints) { "{hints}" } else { "never" }
+  crc.crc32(0, "{night.code()} {all_hints} {finish}")
+}
+
+fn Entry.is_intact(self) -> Bool {
+  seal = @seal else return @all_hints == 0 and @first_finish is none
+  seal == seal_for(@night, @all_hints, @first_finish)
+}
 
 // The entries are in the order in which they were last written.
 pub data Diary { entries: List<Entry> = [] }
@@ -27,13 +52,15 @@ RawDiary is Json
 pub fn Diary.from_sound_text(text: Str) -> Diary? {
   diary = json.decode_strict<Diary>(text) catch _ { return none }
   nights = Set.of(diary.entries.map(entry => entry.night))
-  if nights.size == diary.entries.size { diary } else { none }
+  is_sound = nights.size == diary.entries.size and diary.entries.all(entry => entry.is_intact())
+  if is_sound { diary } else { none }
 }
 
 // Keeps the nights of a damaged save that can be read. Returns none if it has no list of them.
 pub fn Diary.salvage(text: Str) -> Diary? {
   raw = try json.try_decode<RawDiary>(text)
-  Diary.of(raw.entries.filter_map(entry => json.try_decode<Entry>(entry.text())))
+  entries = raw.entries.filter_map(entry => json.try_decode<Entry>(entry.text()))
+  Diary.of(entries.filter(entry => entry.is_intact()))
 }
 
 // A damaged number can make two entries name one night, which then keeps the one that suits it.
@@ -54,11 +81,12 @@ fn Diary.of(entries: [Entry]) -> Diary {
   diary
 }
 
-// Whether the rules accept all of the entry, and then how much of it they accept.
-fn Entry.fit(self) -> (Bool, Int) {
+// Whether the entry is sealed, whether the rules accept all of it, and how much of it they accept.
+fn Entry.fit(self) -> (Bool, Bool, Int) {
   alone = Diary { entries: [self] }
   evening = alone.evening_of(@night)
-  (not alone.has_more_than(@night, evening), evening.card.size + evening.hints.size)
+  is_accepted = not alone.has_more_than(@night, evening)
+  (@seal is not none, is_accepted, evening.card.size + evening.hints.size)
 }
 
 pub fn Diary.write(edit self, night: Night, evening: Evening) {
@@ -68,8 +96,32 @@ pub fn Diary.write(edit self, night: Night, evening: Evening) {
   // Playing one night never costs the player their progress on another.
   claim every other: Night { other == night or @entry_for(other) == old @entry_for(other) }
 
+  // The book takes the move in, and its seal is never mistaken for damage.
+  claim @record_of(night) == (old @record_of(night)).after(evening)
+  claim @entry_for(night) is some(entry) and entry.is_intact()
+
+  // No move changes another night's mark, or any night's first finish.
+  claim every other: Night { other == night or @record_of(other) == old @record_of(other) }
+  claim every any_night: Night {
+    if old @record_of(any_night).first_finish is some(hints) {
+      @record_of(any_night).first_finish == hints
+    }
+  }
+
+  Record { all_hints, first_finish, .. } = @record_of(night).after(evening)
+  seal = seal_for(night, all_hints, first_finish)
   @entries.retain(entry => entry.night != night)
-  @entries.push(Entry.of(night, evening))
+  @entries.push(Entry { ..Entry.of(night, evening), all_hints, first_finish, seal })
+}
+
+pub fn Diary.record_of(self, night: Night) -> Record {
+  entry = @entry_for(night) else return Record {}
+  Record {
+    all_hints: max(entry.all_hints, entry.hinted.size),
+    present_hints: entry.hinted.size,
+    has_match: not entry.matches.is_empty(),
+    first_finish: entry.first_finish,
+  }
 }
 
 fn Entry.of(night: Night, evening: Evening) -> Entry {
@@ -88,7 +140,9 @@ fn Entry.of(night: Night, evening: Evening) -> Entry {
 pub fn Diary.has_more_than(self, night: Night, evening: Evening) -> Bool {
   claim result == (@entry_for(night) is some(entry) and not entry.records(evening))
 
-  @entry_for(night) is some(entry) and entry != Entry.of(night, evening)
+  entry = @entry_for(night) else return false
+  kept = Entry.of(night, evening)
+  entry.matches != kept.matches or entry.hinted != kept.hinted
 }
 
 pub fn Diary.evening_of(self, night: Night) -> Evening {
