@@ -2,12 +2,15 @@
 // moves again, so a save that's stale or has been tampered with can't break a rule.
 import crc
 import json { Json }
+import ./dictionary { min_word_size }
 import ./evening { Evening }
 import ./floor { Couple }
-import ./invitations { party_for }
+import ./invitations { names_for, party_for }
+import ./letters { carries }
 import ./marks { Record }
 import ./night { Night, Occasion, first_night }
 import ./party { Party }
+import ./word_lists { known_words }
 
 data Match { first: Text, second: Text, word: Text, is_dancing: Bool }
 pub Match is Json
@@ -116,12 +119,37 @@ pub fn Diary.write(edit self, night: Night, evening: Evening) {
 
 pub fn Diary.record_of(self, night: Night) -> Record {
   entry = @entry_for(night) else return Record {}
+  if entry.seal is none { return entry.record_before_book() }
   Record {
     all_hints: max(entry.all_hints, entry.hinted.size),
     present_hints: entry.hinted.size,
     has_match: not entry.matches.is_empty(),
     first_finish: entry.first_finish,
   }
+}
+
+// An entry from before the book is finished if its floor is full. It has no seal, so it's held
+// against its night's guests, and if none of it fits them, it's taken to be another night's.
+fn Entry.record_before_book(self) -> Record {
+  names = names_for(@night)
+  card = @matches.filter(found => found.fits(names))
+  if card.is_empty() and not @hinted.any(name => names.has(name)) { return Record {} }
+
+  dancing = card.filter(found => found.is_dancing)
+  is_full = names.all(name => dancing.count(found => name == found.first or name == found.second) == 1)
+  Record {
+    all_hints: @hinted.size,
+    present_hints: @hinted.size,
+    has_match: not card.is_empty(),
+    first_finish: if is_full { @hinted.size } else { none },
+  }
+}
+
+fn Match.fits(self, names: [Text]) -> Bool {
+  @first != @second
+    and [@first, @second].all(name => names.has(name) and carries(name, @word))
+    and @word.size >= min_word_size
+    and known_words.has(@word)
 }
 
 fn Entry.of(night: Night, evening: Evening) -> Entry {

@@ -43,6 +43,11 @@ test "a forged entry can't break a rule" {
   expect evening.card.size == 2 and evening.hints.is_empty()
 }
 
+// The diary as a version from before the guest book would have kept it.
+pub fn before_book(diary: Diary) -> Diary {
+  Diary { entries: diary.entries.map(entry => Entry { ..entry, all_hints: 0, first_finish: none, seal: none }) }
+}
+
 // This is what the first release left in a player's browser.
 const published_save = [
   `{"entries":[{"night":{"occasion":"ball","number":13},"matches":[`,

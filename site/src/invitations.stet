@@ -6,7 +6,7 @@
 import random { Rng }
 import ./dictionary { Dictionary }
 import ./letters { carries }
-import ./night { Night, Occasion, first_night }
+import ./night { Night, Occasion, first_night, nights_per_occasion }
 import ./party { Party }
 import ./word_lists { everyday_words, known_words, long_words }
 
@@ -31,6 +31,16 @@ pub fn party_for(night: Night) -> Party {
   }
 
   Party.of(Dictionary(known_words), names) else panic("{night.code()} doesn't unravel")
+}
+
+// Each line has a night's code, and then the guests whom `party_for` chooses.
+const published_text: Str = embed "golden/guest_lists.txt"
+const published_lines: List<Text> = published_text.lines().map(line => Text(line))
+
+// Looks a night's guests up. It's for going through many nights, which would take seconds to choose.
+pub fn names_for(night: Night) -> List<Text> {
+  line = published_lines[Int(night.occasion) * nights_per_occasion + night.number - 1]
+  line.words().list()[1..].map(name => Text(name))
 }
 
 fn choose_names(night: Night) -> List<Text> {

@@ -64,6 +64,7 @@ test "every night keeps its guests" {
       night = Night { occasion, number }
       names = party_for(night).names
       if names != published_guests(night) { changed.push("{night.code()} {names.join(" ")}") }
+      expect names_for(night) == published_guests(night)
     }
   }
 

@@ -1,5 +1,5 @@
 import json
-import ./diary { Diary }
+import ./diary { Diary, before_book }
 import ./floor { Couple }
 import ./invitations { party_for }
 import ./night { Night, first_night }
@@ -102,4 +102,45 @@ test "an old entry whose number is damaged doesn't displace a first finish" {
   stray = `{"night":{"occasion":"rehearsal","number":1},"matches":[],"hinted":[]}`
   save = json.encode(diary).replace(`{"entries":[`, `{"entries":[` + stray + ",")
   expect Diary.salvage(save) == diary
+}
+
+test "an old save is finished if its floor is full, with its saved hints" (
+  earlier: List<Move>,
+  later: List<Move>,
+) {
+  set_time_limit(2m)
+  var diary = Diary {}, model = Model {}
+  for move in earlier {
+    play(edit diary, move)
+    model.play(move)
+  }
+
+  diary = before_book(diary)
+  model.hints = Size(model.clues.sum())
+  model.result = if model.is_right.has(false) { none } else { model.hints }
+  for move in later {
+    expect diary.record_of(first_night).mark() == model.mark()
+    play(edit diary, move)
+    model.play(move)
+  }
+
+  expect diary.record_of(first_night).mark() == model.mark()
+}
+
+test "an old entry that doesn't fit its night earns no star" {
+  (good, bad, mark) = each(
+    (`"number":1`, `"number":2`, Mark.unplayed),
+    ("rehearsal", "ball", Mark.unplayed),
+    ("PANT", "PAIN", Mark.begun),
+    ("PANT", "PAN", Mark.begun),
+    ("CART", "CARI", Mark.begun),
+    ("PAINTER", "PLANET", Mark.begun),
+    ("PAINTER", "PAINTERS", Mark.begun),
+  )
+
+  var diary = Diary {}
+  for move in [Move.first_couple, :second_couple] { play(edit diary, move) }
+  expect before_book(diary).record_of(first_night).mark() == :starred
+  damaged = json.decode<Diary>(json.encode(before_book(diary)).replace(good, bad))
+  expect damaged.record_of(damaged.latest_night()).mark() == mark
 }
