@@ -27,6 +27,9 @@ h2 { font-family: var(--serif); letter-spacing: 0 }
 .masthead h1 { margin: 0; color: var(--gold); font-size: clamp(1.15rem, 5.2vw, 1.8rem); letter-spacing: 0 }
 .masthead h1 em { color: var(--cream); font-weight: 400 }
 
+/* A smaller title keeps the masthead to one line. */
+@media (min-width: 1000px) and (max-width: 1199px) { .masthead h1 { font-size: 1.2rem } }
+
 .hall {
   display: grid;
   grid-template:
@@ -87,7 +90,15 @@ h2 { font-family: var(--serif); letter-spacing: 0 }
   }
 }
 
-@media (max-width: 479px) and (max-height: 799px) { .hall.crowded { --portrait-width: 20px } }
+/* What the masthead and the form take of a phone's height. A finger gets taller controls. */
+.hall { --frame-height: 330px }
+
+@media (max-width: 479px) and (pointer: coarse) {
+  .reunion { padding-top: 0 }
+  .hall { --frame-height: 356px }
+}
+
+@media (max-width: 479px) and (max-height: 849px) { .hall.crowded { --portrait-width: 19px } }
 
 /* The form stays in reach while the player scrolls through the guests. */
 @media (max-width: 999px) and (min-height: 560px) {

@@ -8,6 +8,7 @@ import ./diary { Diary }
 import ./evening { Evening }
 import ./finale { Explanation, Finale }
 import ./game
+import ./guest_book { GuestBook }
 import ./help { HelpButton }
 import ./introduction { Introduction }
 import ./music { MusicButton }
@@ -26,6 +27,7 @@ view Page() {
       <div class="row"><MusicButton/><HelpButton/></div>
     </header>
     <tabs.Panel id="occasions"><Hall key={game.night.code()}/></tabs.Panel>
+    <GuestBook/>
     <dialog.ConfirmDialog/>
     <toasts.ToastList/>
   </main>
@@ -34,7 +36,7 @@ view Page() {
 view Hall() {
   live half = game.seating.size / 2
 
-  <div class="hall" class.crowded={@half > 4} style.--rows={@half}>
+  <div class="hall" class.crowded={@half > 3} style.--rows={@half}>
     <Ballroom/>
     if game.warns_of_damage {
       <p class="alert warning damage" role="alert">

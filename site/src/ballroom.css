@@ -16,8 +16,10 @@ svg {
 @media (max-width: 479px) {
   svg.vacant {
     --guests-height: var(--rows) * (var(--portrait-width) * 1.5 + 14px);
-    max-height: clamp(22vw, 100dvh - 330px - var(--guests-height), max(46vw, 30dvh));
+    max-height: clamp(15vw, 100dvh - var(--frame-height) - var(--guests-height), max(46vw, 30dvh));
   }
+
+  .caption { translate: 0 48px }
 }
 
 text { fill: var(--cream); font-family: var(--serif); text-anchor: middle }

@@ -68,7 +68,7 @@ fn shown(tab: BrowserTab) -> Text {
   "{dancing(tab).join(" ")}; {tab.texts(css(".card-line b")).join(" ")}; {remark(tab)}"
 }
 
-fn open_with(save: Str, address: Str) -> BrowserTab {
+pub fn open_with(save: Str, address: Str) -> BrowserTab {
   tab = open_blank_tab()
   tab.store(:local, "reunion", save)
   tab.visit(address)

@@ -7,8 +7,8 @@ import ./evening { Evening }
 import ./floor { Couple }
 import ./invitations { names_for, party_for }
 import ./letters { carries }
-import ./marks { Record }
-import ./night { Night, Occasion, first_night }
+import ./marks { Mark, Record }
+import ./night { Night, Occasion, first_night, nights_per_occasion }
 import ./party { Party }
 import ./word_lists { known_words }
 
@@ -126,6 +126,15 @@ pub fn Diary.record_of(self, night: Night) -> Record {
     has_match: not entry.matches.is_empty(),
     first_finish: entry.first_finish,
   }
+}
+
+pub fn Diary.marks_of(self, occasion: Occasion) -> List<Mark> {
+  claim result.size == nights_per_occasion
+  claim every night: Night {
+    if night.occasion == occasion { result[night.number - 1] == @record_of(night).mark() }
+  }
+
+  List.filled_by(nights_per_occasion, i => @record_of(Night { occasion, number: i + 1 }).mark())
 }
 
 // An entry from before the book is finished if its floor is full. It has no seal, so it's held

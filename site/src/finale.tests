@@ -3,7 +3,7 @@ import ./app { dancing, introduce, remark }
 
 with test_tabs
 
-fn win_first_night(tab: BrowserTab) {
+pub fn win_first_night(tab: BrowserTab) {
   introduce(tab, "PLANET", "PAINTER", "pant")
   introduce(tab, "CLARINET", "CHARIOT", "cart")
 }

@@ -33,7 +33,7 @@ var damaged_text = unreadable_text()
 
 // After a failed save, the slot has what was salvaged and the moves since.
 live salvaged = if @slot.has_failed { none } else { Diary.salvage(try @damaged_text) }
-live diary = @salvaged else @slot.value
+pub live diary = @salvaged else @slot.value
 
 pub var night = Night.from_code(router.query("night") else "") else @diary.latest_night()
 pub var evening = @diary.evening_of(@night)
@@ -172,7 +172,7 @@ pub fn ask_for_hint() {
 // A frozen tab may not be told of other tabs' saves. If there's a newer diary, this runs
 // `read_diary`. Call it before any change to the evening: saving would run `read_diary` too, and
 // that would take the change off the screen.
-fn catch_up() {
+pub fn catch_up() {
   @slot.read_again()
   if unreadable_text() != @damaged_text { take_outside_change() }
 }

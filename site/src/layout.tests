@@ -1,5 +1,5 @@
 import json
-import test_tabs { BrowserTab, css, open_tab, wait }
+import test_tabs { BrowserTab, css, open_blank_tab, open_tab, wait }
 import ./app { introduce }
 import ./diary { Diary }
 import ./evening { Evening }
@@ -29,8 +29,10 @@ test "the longest names stay on their cards, and the page never scrolls sideways
 test "on a laptop, all the guests and the form are in sight at once" {
   set_time_limit(2m)
   tab = open_tab("/?night=ball-13")
-  tab.resize(1366, 650)
-  expect tab.bounding_boxes(css(".guest, .desk")).all(box => box.y + box.height <= 650.0)
+  for width in [1024, 1120, 1200, 1366] {
+    tab.resize(width, 650)
+    expect tab.bounding_boxes(css(".guest, .desk")).all(box => box.y + box.height <= 650.0)
+  }
 }
 
 // The form is the only thing that can lie over the guests.
@@ -43,7 +45,8 @@ fn expect_all_in_view(tab: BrowserTab, height: F64) {
 
 test "on a phone, a fresh night opens with every name and the word field in view" {
   set_time_limit(2m)
-  tab = open_tab("/")
+  tab = open_blank_tab()
+  if each(true, false) { tab.add_touch_screen() }
   for (width, height) in [(375, 667), (360, 740), (390, 844)] {
     tab.resize(width, height)
     for code in ["rehearsal-1", "tea-1", "supper-1", "ball-13"] {

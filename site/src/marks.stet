@@ -4,6 +4,8 @@ import ./evening { Evening }
 
 pub type Mark = unplayed | begun | finished(hints: Size) | starred
 
+pub fn Mark.is_finished(self) -> Bool { self is :finished(_) | :starred }
+
 pub data Record {
   // Every hint that the night has had, and how many of those are in the present attempt.
   all_hints: Size = 0,

@@ -22,6 +22,9 @@ pub const first_night = Night { occasion: :rehearsal, number: 1 }
 // How a night is named in a link, as in "tea-12".
 pub fn Night.code(self) -> Text { "{@occasion.name}-{@number}" }
 
+// How a night is named to the player, as in "Tea dance 12".
+pub fn Night.title(self) -> Text { "{@occasion.title} {@number}" }
+
 pub fn Night.from_code(code: Str) -> Night? {
   (name, some(digits)) = code.cut('-') else return none
   Night { occasion: try Occasion.from_name(name), number: try NightNumber.of(try digits.to_int()) }

@@ -48,19 +48,19 @@ test "Dance with nobody picked asks for two guests" {
   expect remark(tab) == "Pick two guests first."
 }
 
-type Way = mouse | finger | enter | space
+pub type Way = mouse | finger | enter | space
 
 // Presses a point of the window, whatever is there, or else a key, wherever the focus is.
-fn press_by(tab: BrowserTab, way: Way, x: F64, y: F64) {
-  page = css("html")
-  scrolled = -tab.bounding_box(page).y
+pub fn press_by(tab: BrowserTab, way: Way, x: F64, y: F64) {
+  page = css(if tab.count(css("dialog")) == 0 { "html" } else { "dialog" })
+  corner = tab.bounding_box(page)
   match way {
     :mouse => {
-      tab.point_at(page, x, y + scrolled)
+      tab.point_at(page, x - corner.x, y - corner.y)
       click_in_place(tab)
     }
     :finger => {
-      tab.finger_down(page, x, y + scrolled)
+      tab.finger_down(page, x - corner.x, y - corner.y)
       tab.finger_up()
     }
     :enter | :space => tab.press(way.name)
@@ -83,7 +83,7 @@ fn ready_to_pair(way: Way, control: Str, is_last_couple: Bool, browser: Str) -> 
 }
 
 // All that a player could notice: what's shown, the focus, the scrolling and what's saved.
-fn state_of(tab: BrowserTab) -> (Text, Text, F64, Text?, Text?) {
+pub fn state_of(tab: BrowserTab) -> (Text, Text, F64, Text?, Text?) {
   focused = if tab.count(css(":focus")) == 0 { "" } else { tab.name_of(css(":focus")) }
   scrolled = tab.bounding_box(css("html")).y
   (tab.screen(), focused, scrolled, tab.stored(:local, "reunion"), tab.copied())

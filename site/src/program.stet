@@ -2,6 +2,7 @@
 import icons { Icon }
 import widgets/tabs
 import ./game
+import ./guest_book { GuestBookButton }
 import ./night { Occasion }
 
 pub view Program() {
@@ -31,6 +32,7 @@ pub view Program() {
       <button class="icon ghost" aria-label="Next night" on.click={game.open(game.night.plus(1))}>
         <Icon name={icons.chevron_right}/>
       </button>
+      <GuestBookButton/>
     </div>
   </nav>
 }

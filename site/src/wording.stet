@@ -3,6 +3,7 @@ import ./evening { Evening }
 import ./floor { Couple, Floor, Refusal }
 import ./hints { Hint, hinted_word }
 import ./letters { places }
+import ./marks { Mark }
 import ./party { Guest, Party, true_partner }
 
 // `floor` is as it was before the couple stood up, which shows whom they've left behind.
@@ -72,6 +73,20 @@ pub fn sum_up(evening: Evening) -> Text {
   false_leads = evening.card.count(couple => couple.second != true_partner(couple.first))
   followed = count_of(false_leads, "false lead", "false leads")
   "You reunited {couples}, with {followed} and {count_of(evening.hints.size, "hint", "hints")}."
+}
+
+pub fn tell_mark(mark: Mark) -> Text {
+  match mark {
+    :unplayed => "unplayed"
+    :begun => "begun"
+    :finished(hints) => "finished with {count_of(hints, "hint", "hints")}"
+    :starred => "starred, finished with no hints"
+  }
+}
+
+pub fn tally(marks: [Mark]) -> Text {
+  finished = marks.count(mark => mark.is_finished())
+  "{finished} finished and {marks.count(mark => mark == :starred)} starred"
 }
 
 fn count_of(count: Int, one: Str, several: Str) -> Text {

@@ -1,0 +1,184 @@
+import json
+import test_tabs { BrowserTab, css, open_blank_tab, open_tab, wait }
+import ./app { chosen, introduce, remark }
+import ./damage { is_warned, open_with }
+import ./diary { Diary, before_book }
+import ./evening { Evening }
+import ./floor { Couple }
+import ./hints { hinted_word }
+import ./invitations { party_for }
+import ./presses { Way, press_by, state_of }
+
+with test_tabs
+
+fn turn_to(tab: BrowserTab, occasion: Str) { tab.click(css("dialog [role=tab]", text: occasion)) }
+
+fn tally(tab: BrowserTab) -> Text { tab.texts(css(".tally")).join("") }
+
+// What a screen reader says of a night, after its name.
+pub fn mark_of(tab: BrowserTab, occasion: Str, number: Int) -> Text {
+  tab.press_in("Guest book", "enter")
+  turn_to(tab, occasion)
+  label = tab.name_of(css("#night-{number}"))
+  tab.press("escape")
+  label.strip_prefix("{occasion} {number}: ") else panic("{label} is another night")
+}
+
+// A diary in which the nights are finished, each with up to four hints. Every fifth has none.
+pub fn finished_diary(nights: [Night]) -> Diary {
+  var diary = Diary {}
+  for night in nights {
+    var evening = Evening(party_for(night))
+    for _ in 0..night.number % 5 { evening.take_hint() }
+    for guest in 0..night.occasion.guest_count by 2 {
+      first = Size(guest)
+      evening.pair(Couple {
+        first,
+        second: first + 1,
+        word: hinted_word(evening.floor.party, first),
+      })
+    }
+
+    diary.write(night, evening)
+  }
+
+  diary
+}
+
+pub fn nights_of(occasion: Occasion) -> List<Night> {
+  List.filled_by(100, i => Night { occasion, number: i + 1 })
+}
+
+test "with no save every night is unplayed, and just looking changes nothing" {
+  tab = open_tab("/?night=tea-37")
+  tab.click("COMPANION")
+  tab.type("Childhood word", "ma")
+  before = tab.screen()
+  tab.click("Guest book")
+  expect tab.texts(css("dialog [role=tab][aria-selected=true]")) == ["Tea dance"]
+  expect tab.name_of(css(".night[aria-current=true]")) == "Tea dance 37: unplayed"
+  for occasion in Occasion.all {
+    turn_to(tab, occasion.title)
+    expect tab.count(css(".night[aria-label^='{occasion.title}'][aria-label$=unplayed]")) == 100
+    expect tally(tab) == "0 finished and 0 starred"
+    expect tab.is_visible("Tonight") == (occasion == :tea)
+  }
+
+  if each(true, false) { tab.press("escape") } else { tab.click("Close") }
+  expect tab.screen() == before and tab.stored(:local, "reunion") is none
+  tab.click("Guest book")
+  expect tab.is_focused("Tea dance 37: unplayed")
+}
+
+test "choosing a night opens it, and counts as a visit" {
+  tab = open_tab("/?night=tea-37")
+  tab.click("Guest book")
+  turn_to(tab, "Grand ball")
+  tab.hover("Grand ball 13: unplayed")
+  for _ in 0..2 {
+    tab.pointer_down()
+    tab.pointer_up()
+    wait(150ms)
+  }
+
+  expect tab.address() == "/?night=ball-13" and tab.count(css("dialog")) == 0
+  expect chosen(tab).is_empty() and remark(tab).starts_with("Pick two guests")
+  expect mark_of(tab, "Grand ball", 13) == "unplayed"
+  tab.visit("/")
+  expect tab.address() == "/?night=ball-13"
+  tab.click(css("[role=tab]", showing: "Tea dance"))
+  expect tab.address() == "/?night=tea-37"
+}
+
+test "a double press on the book's button or on a night does no more than a single one" {
+  set_time_limit(3m)
+  way = Way.all[each(0..Way.all.size)]
+  states = [1, 2].map(count => {
+    tab = open_blank_tab(browser: "{count} presses")
+    if way == :finger { tab.add_touch_screen() }
+    tab.resize(375, 667)
+    tab.visit("/?night=ball-1")
+    ["Guest book", "Grand ball 13: unplayed"].map(target => {
+      tab.focus(target)
+      box = tab.bounding_box(target)
+      for _ in 0..count {
+        press_by(tab, way, box.x + box.width / 2.0, box.y + box.height / 2.0)
+        wait(400ms)
+      }
+
+      wait(1s)
+      (tab.address(), state_of(tab))
+    })
+  })
+
+  expect states[0] == states[1] and states[0][1].0 == "/?night=ball-13"
+}
+
+test "the book works by keyboard" {
+  (width, row) = each((1280, 10), (320, 5))
+  tab = open_tab("/?night=tea-37")
+  tab.resize(width, 568)
+  tab.press_in("Guest book", "enter")
+  for (key, number) in [
+    ("down", 37 + row),
+    ("right", 38 + row),
+    ("up", 38),
+    ("left", 37),
+    ("end", 100),
+    ("down", 100),
+    ("home", 1),
+    ("left", 1),
+  ] {
+    tab.press(key)
+    expect tab.is_focused("Tea dance {number}: unplayed")
+  }
+
+  for key in ["shift+tab", "right", "tab", "right", "enter"] { tab.press(key) }
+  expect tab.address() == "/?night=supper-2" and tab.is_focused("Guest book")
+}
+
+test "each mark has its own sign and words, and none gives away a guest or a word" {
+  tab = open_with(json.encode(finished_diary(nights_of(:rehearsal)[3..6])), "/?night=rehearsal-1")
+  introduce(tab, "PLANET", "CLARINET", "LANE")
+  tab.click("Guest book")
+  expect tally(tab) == "3 finished and 1 starred"
+  expect [1, 2, 4, 5, 6].map(number => tab.name_of(css("#night-{number}"))) == [
+    "Rehearsal 1: begun",
+    "Rehearsal 2: unplayed",
+    "Rehearsal 4: finished with 4 hints",
+    "Rehearsal 5: starred, finished with no hints",
+    "Rehearsal 6: finished with 1 hint",
+  ]
+
+  expect tab.texts(css(".night .sign"))[..6] == ["", "·", "·", "4", "★", "1"]
+  expect tab.count(css("#night-1 svg")) == 1
+
+  // Guests and words are always in capitals.
+  for word in tab.texts(css("dialog")).join(" ").words() {
+    expect word.bytes.chunks(2).all(pair => pair.count(letter => letter is 'A'..='Z') < 2)
+  }
+}
+
+test "the book holds all 400 nights, from this version or an earlier one" {
+  set_time_limit(3m)
+  diary = finished_diary(Occasion.all.flat_map(nights_of))
+  tab = open_blank_tab()
+  tab.resize(320, 568)
+  for save in [diary, before_book(diary)] {
+    tab.store(:local, "reunion", json.encode(save))
+    tab.visit("/")
+    expect not is_warned(tab) and not tab.overflows_horizontally(css("html"))
+    tab.click("Guest book")
+    (page, tonight) = (tab.bounding_box(css(".page")), tab.bounding_box(css("#night-100")))
+    expect page.y <= tonight.y and tonight.y + tonight.height <= page.y + page.height
+    book = tab.bounding_box(css("dialog"))
+    expect book.x >= 0.0 and book.x + book.width <= 320.0 and book.y + book.height <= 568.0
+    for occasion in Occasion.all {
+      turn_to(tab, occasion.title)
+      expect tally(tab) == "100 finished and 20 starred"
+      for place in ["dialog", "dialog [role=tablist]", ".page"] {
+        expect not tab.overflows_horizontally(css(place))
+      }
+    }
+  }
+}
