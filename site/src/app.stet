@@ -3,6 +3,7 @@ import widgets/tabs
 import widgets/toasts
 import ./ballroom { Ballroom }
 import ./chairs { Chairs }
+import ./copier { BrowserCopier, Copier }
 import ./dance_card { DanceCard }
 import ./diary { Diary }
 import ./evening { Evening }
@@ -13,6 +14,8 @@ import ./help { HelpButton }
 import ./introduction { Introduction }
 import ./music { MusicButton }
 import ./program { Program }
+
+with Copier = BrowserCopier {}
 
 // A night only starts over once the player has said yes. The only other way for the page to get a
 // new evening is to read it from the diary.

@@ -137,6 +137,32 @@ pub fn Diary.marks_of(self, occasion: Occasion) -> List<Mark> {
   List.filled_by(nights_per_occasion, i => @record_of(Night { occasion, number: i + 1 }).mark())
 }
 
+// The nearest night after this one that has never been finished, wrapping from the last to the first.
+pub fn Diary.next_unfinished(self, night: Night) -> Night? {
+  claim (result is none) == every other: Night {
+    other.occasion != night.occasion or @record_of(other).first_finish is not none
+  }
+
+  claim if result is some(next) {
+    next.occasion == night.occasion and @record_of(next).first_finish is none and every other: Night {
+      if other.occasion == night.occasion and steps_to(night, other) < steps_to(night, next) {
+        @record_of(other).first_finish is not none
+      }
+    }
+  }
+
+  for step in 1..=nights_per_occasion {
+    next = night.plus(i8(step))
+    if @record_of(next).first_finish is none { return next }
+  }
+
+  none
+}
+
+spec fn steps_to(from: Night, to: Night) -> Int {
+  if to.number > from.number { to.number - from.number } else { to.number + 100 - from.number }
+}
+
 // An entry from before the book is finished if its floor is full. It has no seal, so it's held
 // against its night's guests, and if none of it fits them, it's taken to be another night's.
 fn Entry.record_before_book(self) -> Record {

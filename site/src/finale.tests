@@ -1,5 +1,9 @@
-import test_tabs { BrowserTab, css, open_tab }
+import json
+import test_tabs { BrowserTab, css, open_tab, wait }
 import ./app { dancing, introduce, remark }
+import ./copier { Copier }
+import ./damage { open_with }
+import ./guest_book { finished_diary, mark_of, nights_of }
 
 with test_tabs
 
@@ -23,6 +27,12 @@ pub fn follow_hints(tab: BrowserTab) {
   told = remark(tab)
   tab.type("Childhood word", (told.cut_last(' ').1 else "").replace(".", ""))
   tab.click("Dance")
+}
+
+fn expect_result(text: Str, result: Str, code: Str) {
+  [first, link] = text.lines() else panic("{text} isn't two lines")
+  expect first == "The Reunion of Long Words, {result}"
+  expect link.starts_with("http") and link.ends_with("/?night={code}")
 }
 
 test "the finale comes when the last couple stands, and goes if they sit down" {
@@ -54,11 +64,13 @@ test "the explanation gives each step, and the matches that led nowhere" {
   expect tab.texts(css(".flames")) == ["CLARINET also shares LANE with PLANET."]
 }
 
-test "the finale leads on, and copies a link to this night" {
+test "the finale leads on, and copies the result with a link to this night" {
   tab = open_tab("/")
   win_first_night(tab)
-  tab.click("Copy link")
-  expect (tab.copied() else "").ends_with("/?night=rehearsal-1")
+  expect tab.texts(css(".result")) == ["In the guest book: finished with no hints ★"]
+  tab.click("Copy result")
+  expect_result(tab.copied() else "", "Rehearsal 1: finished with no hints ★", "rehearsal-1")
+  expect tab.count(css(".uncopied")) == 0
   tab.click("Play the next night")
   expect tab.is_visible("Night 2") and dancing(tab).is_empty()
   tab.click("Previous night")
@@ -103,4 +115,79 @@ test "the explanation names together the guests who share the same word" {
   for (first, second, word) in ball_13_couples { introduce(tab, first, second, word) }
   expect tab.texts(css(".flames"))[0]
     == "ENTERTAINER also shares NINE with BRANDYWINE and NIGHTINGALE."
+}
+
+test "the summary is of the present attempt, and the result is of the first finish" {
+  set_time_limit(2m)
+  tab = open_tab("/?night=rehearsal-2")
+  for _ in 0..5 { tab.click("Hint") }
+  tab.press("escape")
+  introduce(tab, "MEDALLION", "SUBMARINE", "MAIN")
+  start_over(tab)
+  expect mark_of(tab, "Rehearsal", 2) == "begun"
+  tab.click("Hint")
+  for hints in ["1 hint", "no hints"] {
+    tab.press("escape")
+    introduce(tab, "MEDALLION", "SUBMARINE", "MAIN")
+    introduce(tab, "SCOUNDREL", "CROCODILE", "CODE")
+    wait(1s)
+    expect tab.texts(css(".summary"))
+      == ["You reunited 2 couples, with no false leads and {hints}."]
+    expect tab.texts(css(".result")) == ["In the guest book: finished with 5 hints"]
+    tab.click("Copy result")
+    expect_result(tab.copied() else "", "Rehearsal 2: finished with 5 hints", "rehearsal-2")
+    start_over(tab)
+  }
+}
+
+pub fn start_over(tab: BrowserTab) {
+  tab.click("Start this night over")
+  tab.click("Start over")
+}
+
+test "the next night is the next that's never been finished, though the arrow steps by one" {
+  (control, code) = each(("Play the next night", "rehearsal-3"), ("Next night", "rehearsal-1"))
+  tab = open_with(json.encode(finished_diary(nights_of(:rehearsal)[..2])), "/?night=rehearsal-3")
+  tab.click("Hint")
+  tab.visit("/?night=rehearsal-100")
+  introduce(tab, "CUSTOMER", "COUNTESS", "CUTE")
+  introduce(tab, "CONJURER", "COLONNADE", "CONE")
+  wait(1s)
+  tab.click("Guest book")
+  expect tab.is_visible("3 finished and 1 starred")
+  tab.click("Close")
+  tab.click(control)
+  expect tab.address() == "/?night={code}"
+}
+
+test "with every night of the occasion finished, the finale says so and offers the book" {
+  set_time_limit(2m)
+  nights = nights_of(:rehearsal)
+  tab = open_with(json.encode(finished_diary(nights[..99])), "/?night=rehearsal-1")
+  expect tab.is_visible("Play the next night") and tab.count(css(".all-finished")) == 0
+
+  // Another tab finishes the last night, and a tab that isn't told finds out when it tries to go.
+  is_heard = each(true, false)
+  tab.store(:local, "reunion", json.encode(finished_diary(nights)), is_heard: is_heard)
+  if not is_heard { tab.click("Play the next night") }
+  wait(1s)
+  expect tab.is_visible("You've finished all 100 Rehearsal nights.")
+  expect not tab.is_visible("Play the next night") and tab.address() == "/?night=rehearsal-1"
+  tab.click("Open the guest book")
+  expect tab.is_visible("100 finished and 20 starred")
+}
+
+type Refuser {}
+
+Refuser is Copier {
+  fn write(self, _text: Str) -> Copier.write { :refused }
+}
+
+test "if the browser won't copy the result, it stays on the page" with Copier = Refuser {} {
+  tab = open_with(json.encode(finished_diary(nights_of(:tea)[..1])), "/")
+  tab.click("Copy result")
+  wait(1m)
+  expect tab.copied() is none
+  expect tab.has_text(css(".uncopied"), "Words, Tea dance 1: finished with 1 hint")
+  expect tab.has_text(css(".uncopied"), "/?night=tea-1")
 }

@@ -56,6 +56,8 @@ pub live word = @typed.trim().upper_ascii()
 pub live couples = @floor.couples()
 pub live is_won = @floor.is_full()
 pub live is_stuck = @floor.is_stuck()
+pub live first_finish = @diary.record_of(@night).first_finish
+pub live next_unfinished = @diary.next_unfinished(@night)
 live is_newcomer = @night == first_night and @evening.card.is_empty()
 live hint = @evening.current_hint()
 
@@ -95,6 +97,11 @@ pub fn open(next: Night) {
 pub fn open_occasion(occasion: Occasion) {
   catch_up()
   if occasion != @night.occasion { open(@diary.latest_night_of(occasion)) }
+}
+
+pub fn open_next_unfinished() {
+  catch_up()
+  if @diary.next_unfinished(@night) is some(next) { open(next) }
 }
 
 pub fn start_over() {

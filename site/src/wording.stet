@@ -79,9 +79,13 @@ pub fn tell_mark(mark: Mark) -> Text {
   match mark {
     :unplayed => "unplayed"
     :begun => "begun"
-    :finished(hints) => "finished with {count_of(hints, "hint", "hints")}"
+    :finished(hints) => tell_result(hints)
     :starred => "starred, finished with no hints"
   }
+}
+
+pub fn tell_result(hints: Size) -> Text {
+  if hints == 0 { "finished with no hints ★" } else { "finished with {hints.with_noun("hint", "hints")}" }
 }
 
 pub fn tally(marks: [Mark]) -> Text {
