@@ -25,7 +25,8 @@ pub view DanceCard() {
 }
 
 fn ask_to_start_over() {
-  detail = "Everyone sits down, and tonight's card and hints are erased."
+  detail = "Everyone sits down, and tonight's card and hints are erased. "
+    + "The guest book remembers every hint, and your first finish."
   if await dialog.confirm(
     "Start this night over?",
     detail: detail,

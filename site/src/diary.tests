@@ -130,6 +130,7 @@ test "starting over asks first" with test_tabs {
   tab = open_tab("/")
   introduce(tab, "PLANET", "PAINTER", "pant")
   tab.click("Start this night over")
+  expect tab.has_text(css("dialog"), "The guest book remembers every hint, and your first finish.")
   tab.click("Cancel")
   expect dancing(tab).size == 2
   tab.click("Start this night over")

@@ -48,5 +48,11 @@ view Rules() {
       " a guest with only one possible partner. As you type, your word lights up in everyone who "
       "carries it."
     </li>
+    <li>
+      <b>"Fill the guest book."</b>
+      " It lists all 400 nights, and opens any of them. Finish a night without ever taking a hint "
+      "on it to earn a ★, or else the book notes how many you took. False leads cost nothing. "
+      "Starting over doesn't take a hint back, and your first finish stands for good."
+    </li>
   </ul>
 }
