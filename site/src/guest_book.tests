@@ -1,9 +1,10 @@
 import json
 import test_tabs { BrowserTab, css, open_blank_tab, open_tab, wait }
-import ./app { chosen, introduce, remark }
+import ./app { chosen, dancing, introduce, remark }
 import ./damage { is_warned, open_with }
 import ./diary { Diary, before_book }
 import ./evening { Evening }
+import ./finale { start_over, win_first_night }
 import ./floor { Couple }
 import ./hints { hinted_word }
 import ./invitations { party_for }
@@ -181,4 +182,105 @@ test "the book holds all 400 nights, from this version or an earlier one" {
       }
     }
   }
+}
+
+const starred = "starred, finished with no hints"
+
+test "a false lead costs nothing, and no later move takes the star away" {
+  tab = open_tab("/?night=rehearsal-1")
+  introduce(tab, "PLANET", "CLARINET", "LANE")
+  expect mark_of(tab, "Rehearsal", 1) == "begun"
+  win_first_night(tab)
+  expect mark_of(tab, "Rehearsal", 1) == starred
+  tab.click("Sit down: PLANET and PAINTER")
+  tab.click("Hint")
+  start_over(tab)
+  tab.reload()
+  expect dancing(tab).is_empty() and mark_of(tab, "Rehearsal", 1) == starred
+  tab.click("Guest book")
+  expect tally(tab) == "1 finished and 1 starred"
+}
+
+// This is what the last version before the book left in a player's browser.
+const old_save = [
+  `{"entries":[{"night":{"occasion":"tea","number":6},"matches":[],"hinted":[]},`,
+  `{"night":{"occasion":"ball","number":13},"matches":[`,
+  `{"first":"MEMORABLE","second":"MARMALADE","word":"MALE","is_dancing":true}],"hinted":[]},`,
+  `{"night":{"occasion":"tea","number":37},"matches":[`,
+  `{"first":"COMPANION","second":"SUBMARINE","word":"MAIN","is_dancing":true},`,
+  `{"first":"TRAMPOLINE","second":"GRAMOPHONE","word":"RAMP","is_dancing":true},`,
+  `{"first":"MACAROON","second":"HONEYMOON","word":"MOON","is_dancing":true}],`,
+  `"hinted":["COMPANION"]}]}`,
+].join("")
+
+test "a save from before the book has its marks, whatever the first move is" {
+  set_time_limit(2m)
+  tab = open_with(old_save, "/")
+  expect dancing(tab).size == 6 and tab.is_visible("In the guest book: finished with 1 hint")
+  match each("none", "sit down", "start over") {
+    "sit down" => tab.click("Sit down: COMPANION and SUBMARINE")
+    "start over" => start_over(tab)
+    else => {}
+  }
+
+  tab.reload()
+  expect not is_warned(tab) and mark_of(tab, "Tea dance", 37) == "finished with 1 hint"
+  expect mark_of(tab, "Grand ball", 13) == "begun" and mark_of(tab, "Tea dance", 6) == "unplayed"
+}
+
+test "a hint in one tab counts toward a finish in another" {
+  tabs = [open_tab("/?night=rehearsal-1"), open_tab("/?night=rehearsal-1")]
+  tabs[0].click("Hint")
+  tabs[0].click("Guest book")
+  win_first_night(tabs[1])
+
+  // A book that's open follows the other tab.
+  expect tabs[0].is_visible("Rehearsal 1: finished with 1 hint")
+  tabs[0].press("escape")
+  expect tabs.all(tab => mark_of(tab, "Rehearsal", 1) == "finished with 1 hint")
+  start_over(tabs[0])
+  expect tabs.all(tab => mark_of(tab, "Rehearsal", 1) == "finished with 1 hint")
+}
+
+test "a tab that missed a finish shows it in the book, and can't finish the night better" {
+  elsewhere = open_tab("/", browser: "elsewhere")
+  elsewhere.click("Hint")
+  elsewhere.press("escape")
+  win_first_night(elsewhere)
+  start_over(elsewhere)
+  tab = open_tab("/")
+  tab.store(:local, "reunion", elsewhere.stored(:local, "reunion"), is_heard: false)
+  if each(true, false) { win_first_night(tab) }
+  expect mark_of(tab, "Rehearsal", 1) == "finished with 1 hint"
+}
+
+test "a tab whose save has failed doesn't remove another's first finish" {
+  (unsaved, other) = (open_tab("/"), open_tab("/"))
+  unsaved.set_storage_full(true)
+  unsaved.click("Hint")
+  unsaved.set_storage_full(false)
+  win_first_night(other)
+  written = mark_of(other, "Rehearsal", 1)
+  for step in ["Next night", "Previous night"] { unsaved.click(step) }
+  other.reload()
+  expect written.contains("finished") and mark_of(other, "Rehearsal", 1) == written
+}
+
+test "a damaged number costs that night's mark and no other, and the page says so" {
+  set_time_limit(2m)
+  tab = open_tab("/?night=rehearsal-1")
+  win_first_night(tab)
+  tab.visit("/?night=tea-37")
+  introduce(tab, "COMPANION", "SUBMARINE", "MAIN")
+  introduce(tab, "TRAMPOLINE", "GRAMOPHONE", "RAMP")
+  introduce(tab, "MACAROON", "HONEYMOON", "MOON")
+  expect mark_of(tab, "Tea dance", 37) == starred
+  save = tab.stored(:local, "reunion") else ""
+  tab.store(:local, "reunion", save.replace(`"number":37`, `"number":` + each("370", "38")))
+  tab.visit("/?night=rehearsal-1")
+  expect mark_of(tab, "Rehearsal", 1) == starred and is_warned(tab)
+  expect [37, 38].all(number => mark_of(tab, "Tea dance", number) == "unplayed")
+  tab.click("Next night")
+  tab.reload()
+  expect mark_of(tab, "Rehearsal", 1) == starred and not is_warned(tab)
 }

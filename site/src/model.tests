@@ -4,6 +4,7 @@ import random
 import test_tabs { BrowserTab, css, open_tab, wait }
 import ./app { introduce }
 import ./damage { is_warned }
+import ./guest_book { mark_of }
 import ./invitations { is_inside, published_guests }
 import ./night { Night, NightNumber }
 import ./word_lists { known_words }
@@ -25,7 +26,16 @@ data Line { first: Text, second: Text, word: Text, is_dancing: Bool = true }
 
 fn Line.has(self, name: Str) -> Bool { @first == name or @second == name }
 
-type Model { names: List<Text>, matches: List<Line>, card: List<Line> = [] }
+type Model {
+  names: List<Text>,
+  matches: List<Line>,
+  card: List<Line> = [],
+
+  // How many hints each true couple has had since the night last started over.
+  clues: List<Int> = [0, 0, 0],
+  all_hints: Int = 0,
+  result: Text? = none,
+}
 
 fn Model.new(take names: List<Text>) -> Model {
   var matches = List<Line>()
@@ -54,6 +64,28 @@ fn Model.pair(edit self, take line: Line) {
   } else {
     @card.push(line)
   }
+
+  if @result is none and @names.all(name => @partner_of(name) is not none) {
+    @result = if @all_hints == 0 { "no hints" } else { @all_hints.with_noun("hint", "hints") }
+  }
+}
+
+fn Model.take_hint(edit self, guests: [Text]) {
+  for couple in 0..3 {
+    if @partner_of(guests[couple * 2]) == guests[couple * 2 + 1] { continue }
+    if @clues[couple] < 4 {
+      @clues[couple] += 1
+      @all_hints += 1
+    }
+
+    return
+  }
+}
+
+fn Model.mark(self) -> Text {
+  if @result == "no hints" { return "starred, finished with no hints" }
+  if @result is some(hints) { return "finished with {hints}" }
+  if @card.is_empty() and @all_hints == 0 { "unplayed" } else { "begun" }
 }
 
 fn Model.partner_of(self, name: Str) -> Text? {
@@ -98,7 +130,7 @@ fn Model.true_match(self, guests: [Text], couple: Int) -> Line {
 
 // A page test is too slow for generated inputs, so each night's number seeds one game.
 test "two tabs agree with a plain model of the game" {
-  set_time_limit(2m)
+  set_time_limit(4m)
   number = each(1..=8)
   var rng = random.new(number)
   guests = published_guests(Night { occasion: :tea, number: NightNumber(number) })
@@ -135,7 +167,10 @@ test "two tabs agree with a plain model of the game" {
           model.pair(Line { ..model.card[at], is_dancing: true })
         }
       }
-      :hint => if model.names.any(name => model.partner_of(name) is none) { tab.click("Hint") }
+      :hint => if model.names.any(name => model.partner_of(name) is none) {
+        tab.click("Hint")
+        model.take_hint(guests)
+      }
       :reload => tab.reload()
       :step_out => {
         tab.click("Next night")
@@ -146,10 +181,19 @@ test "two tabs agree with a plain model of the game" {
         tab.click("Start this night over")
         tab.click("Start over")
         model.card.clear()
+        model.clues.fill(0)
       }
     }
 
     wait(10ms)
     for shown in tabs { expect_to_show(shown, model) }
   }
+
+  // Every game ends with a full floor, so that the book has to show all the hints that were taken.
+  expect mark_of(tabs[0], "Tea dance", number) == model.mark()
+  for couple in 0..3 {
+    try_line(tabs[active], edit model, model.true_match(guests, couple))
+  }
+
+  for shown in tabs { expect mark_of(shown, "Tea dance", number) == model.mark() }
 }
