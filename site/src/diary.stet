@@ -62,8 +62,19 @@ pub fn Diary.from_sound_text(text: Str) -> Diary? {
 // Keeps the nights of a damaged save that can be read. Returns none if it has no list of them.
 pub fn Diary.salvage(text: Str) -> Diary? {
   raw = try json.try_decode<RawDiary>(text)
-  entries = raw.entries.filter_map(entry => json.try_decode<Entry>(entry.text()))
-  Diary.of(entries.filter(entry => entry.is_intact()))
+  Diary.of(raw.entries.filter_map(entry => Entry.salvage(entry.text())))
+}
+
+fn Entry.salvage(text: Str) -> Entry? {
+  entry = try json.try_decode<Entry>(text)
+  if not entry.is_intact() { return none }
+
+  // With no seal to vouch for a star, a misspelled "hinted" would make one.
+  if entry.seal is none and entry.record_before_book().mark() == :starred {
+    return json.decode_strict<Entry>(text) catch _ { return none }
+  }
+
+  entry
 }
 
 // A damaged number can make two entries name one night, which then keeps the one that suits it.

@@ -144,3 +144,12 @@ test "an old entry that doesn't fit its night earns no star" {
   damaged = json.decode<Diary>(json.encode(before_book(diary)).replace(good, bad))
   expect damaged.record_of(damaged.latest_night()).mark() == mark
 }
+
+test "an old entry whose hints can't be read earns no star" {
+  var diary = Diary {}
+  for move in [Move.hint, :first_couple, :second_couple] { play(edit diary, move) }
+  save = json.encode(before_book(diary))
+  expect Diary.salvage(save)?.record_of(first_night).mark() == :finished(1)
+  damaged = save.replace(`"hinted":["CHARIOT"]`, each(`"hintez":["CHARIOT"]`, `"hinted":null`))
+  expect Diary.from_sound_text(damaged) is none and Diary.salvage(damaged) == Diary {}
+}
