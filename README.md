@@ -40,14 +40,16 @@ It's written in Stet, whose pages are experimental, and needs Node 22.15 or late
 ## Saves
 
 - **A sound save from any earlier version** opens with the same dancers, card and hints, and no warning. In one from before the book, a night with a full floor is finished, with the hints that were saved. Any other has never been finished, and its saved hints count.
-- **Damage to one night's part of the save costs only that night,** and only that night's mark. Every night whose part can be read opens as it was left. If two parts name the same night, the one that suits its guests is kept. Nothing is guessed from a save that can't be parsed as a whole, though a tab that's already open keeps what it had.
+- **Damage to one night's part of the save costs only that night,** and only that night's mark. Every night whose part can be read opens as it was left. If two parts name the same night, one with a seal is kept, or else the one that suits its guests. Nothing is guessed from a save that can't be parsed as a whole, though a tab that's already open keeps what it had.
+- **A night's hint count and first finish are sealed with a checksum,** along with which night it is. A part whose seal doesn't match can't be read, so a damaged number doesn't make a star or move one to another night. A part from before the book has no seal. It's held against its night's guests, and has no mark if none of it fits them.
 - **The page says when some saved progress couldn't be read,** until a later move has been saved. Changing the night counts as a move. That save first sets the damaged text aside in the browser, under "reunion.unread", then "reunion.unread.2" and so on. It isn't offered back.
 - **A match or a hint that can be read, but doesn't fit its night,** is dropped. The page gives the same warning, but only once that night is opened, and the text isn't set aside.
 
-There are two limits, which are accepted.
+There are three limits, of which the owner has accepted the first two.
 
 - All nights share one save, so of two moves in different tabs within about 20 milliseconds, one may be lost, even on different nights.
-- A tab whose save has failed may stay unsaved, as it does if another tab saves first. It shows a notice that says so.
+- A tab whose save has failed may stay unsaved, as it does if another tab saves first. It shows a notice that says so. Other tabs don't know of its hints or finishes.
+- A version from before the book, such as a tab that's been open since then, takes the new save for a damaged one. Its next move sets that text aside and saves without the book's part, so the marks are then those of a save from before the book.
 
 ## The rules, and how they're kept
 
@@ -70,6 +72,9 @@ These are about the game's own nights.
 - **An evening that's written in the diary reads back** with the same dancers, card and hints, as long as the night's guests and words are the same. Writing one night leaves the others as they were, and a night that was never written opens with an empty card and no hints.
 - **Of the entries that could be read from a damaged save,** one is kept for every night that they name, and none is made up. Reading them, and choosing between two for one night, are only tested.
 - **A night's entry is reported as not fitting exactly when** it differs from the evening that was read from it. Showing the warning is only tested.
+- **Writing a move in the diary never changes or removes a first finish,** on any night, or changes another night's mark. What it writes has a seal that matches.
+- **A night's first finish is written exactly when** a move first leaves nobody sitting, with the night's count of hints. That count goes up by each hint that a move adds to the evening, and never down, and the night is starred exactly when it's still 0. That the page writes every move, and the record that's read from a save from before the book, are only tested.
+- **Each of an occasion's 100 marks** follows from that night's record as the table above says, and the next night to play is the nearest that has no first finish, or none exactly when all have one.
 - **A night only starts over after a yes** in a confirming dialog. This one rests on Stet's experimental model of pages. That the yes erases the night, and that no other move saves an older evening over it, are only tested.
 
 The proofs stop at plain values. They don't cover reading the word files, what's drawn, which move a click makes and with which guests, or the diary's trip through JSON and the browser's storage. They're about calls that return, though pairing two of the guests and finding a hint's word are also proved never to panic.
@@ -86,9 +91,13 @@ The search that chooses guests isn't proved to end, or to find a good list. Each
 - Everything that the page draws or says, including the wording of hints, the totals and the closing explanation. Eight shuffled games, each in two tabs, are compared with a plain model after every move.
 - That each move is saved, and reloading, several tabs at once, every control in a tab that missed a save, full storage and a save from the first release.
 - Damaged saves and their warning, with nine kinds of damage to each of three nights, and in tabs that are already open.
+- The guest book as it's drawn: its signs, spoken names and totals, its keys, that looking changes nothing, and that it and a copied result name no guest or word. Marks are compared with a plain model over generated games, from new saves and old, and at the end of the games in two tabs.
+- That a damaged seal, count or night's number is noticed and makes no star.
 - That a double press leaves the page as a single one does, by mouse, finger, Enter and Space.
 - Links to a night, and which night was last visited, which four shuffled walks compare with a plain model.
-- The layout from 320 to 1440 pixels wide, on the nights with the longest words and names.
+- The layout from 320 to 1440 pixels wide, on the nights with the longest words and names, and that a fresh night is all in view on three sizes of phone, with and without a touch screen.
+
+With all 400 nights finished, the book opened in about 0.1 s in Chromium. That was timed by hand.
 
 Tests see which letters are marked to fade, but the animations have only been looked at. The music's button and one bar are tested, but nobody has listened to it.
 
@@ -96,7 +105,7 @@ Tests see which letters are marked to fade, but the animations have only been lo
 
 The lists in site/src/words were written for this game, and aren't a published dictionary, so a real word may be missing. The game knows about 7,500 short words, of which 1,500 count as everyday, and it leaves out obscenities.
 
-**The 400 published nights keep their guests for good.** Guests are chosen from the lists by a seed, so changing a list can change who comes to any night. An edit that would change a night's guests, or give it a second pairing, is not to be made. The published guests are in site/src/golden/guest_lists.txt, and if the test "every night keeps its guests" fails, undo the edit and leave that file alone.
+**The 400 published nights keep their guests for good.** Guests are chosen from the lists by a seed, so changing a list can change who comes to any night. An edit that would change a night's guests, or give it a second pairing, is not to be made. The published guests are in site/src/golden/guest_lists.txt, and if the test "every night keeps its guests" fails, undo the edit and leave that file alone. The page reads it too, to mark an old save's nights without choosing all their guests again.
 
 So RASE, RETE and ORLE stay refused. Each would give some night a second pairing, as RASE would rehearsal-40.
 
@@ -106,10 +115,12 @@ So RASE, RETE and ORLE stay refused. Each would give some night a second pairing
 |-|-|
 | letters, dictionary, party, floor, hints, evening | The rules and their claims, with no vars or views |
 | word_lists, night, invitations | The words, and how a night's guests are chosen |
+| marks | What the guest book remembers of a night, its mark, and their claims |
 | diary | What's saved, how a damaged save is salvaged, and their claims |
 | wording, looks, tune | Sentences, faces and the waltz, as plain functions |
 | game | The page's state, and the player's moves |
 | presses | Dropping the rest of a double press |
+| copier | The clipboard, behind a port that tests can replace |
 | app, and the rest | The views, most with a style sheet of their own |
 
-The page uses Stet's look, icons, tabs, dialogs and toasts. It leaves out the combobox, since suggestions would give the words away; data_table, since the dance card is a short list with nothing to sort or filter; shortcuts, since the only keys are Enter and Escape; and tooltips, since nothing needs more than a button's own title.
+The page uses Stet's look, icons, tabs, dialogs and toasts. It leaves out the combobox, since suggestions would give the words away; data_table, since the dance card is a short list with nothing to sort or filter, and the guest book is a grid of buttons with no columns; list_keys, since it moves along one axis and the book has two; shortcuts, since no key is a command of its own; and tooltips, since nothing needs more than a button's own title.
