@@ -148,18 +148,21 @@ pub fn Diary.marks_of(self, occasion: Occasion) -> List<Mark> {
   List.filled_by(nights_per_occasion, i => @record_of(Night { occasion, number: i + 1 }).mark())
 }
 
-// The nearest night after this one that has never been finished, wrapping from the last to the first.
+// The nearest night after this one that has never been finished, wrapping from the last to the
+// first.
 pub fn Diary.next_unfinished(self, night: Night) -> Night? {
   claim (result is none) == every other: Night {
     other.occasion != night.occasion or @record_of(other).first_finish is not none
   }
 
   claim if result is some(next) {
-    next.occasion == night.occasion and @record_of(next).first_finish is none and every other: Night {
-      if other.occasion == night.occasion and steps_to(night, other) < steps_to(night, next) {
-        @record_of(other).first_finish is not none
+    next.occasion == night.occasion
+      and @record_of(next).first_finish is none
+      and every other: Night {
+        if other.occasion == night.occasion and steps_to(night, other) < steps_to(night, next) {
+          @record_of(other).first_finish is not none
+        }
       }
-    }
   }
 
   for step in 1..=nights_per_occasion {
@@ -182,7 +185,8 @@ fn Entry.record_before_book(self) -> Record {
   if card.is_empty() and not @hinted.any(name => names.has(name)) { return Record {} }
 
   dancing = card.filter(found => found.is_dancing)
-  is_full = names.all(name => dancing.count(found => name == found.first or name == found.second) == 1)
+  is_full =
+    names.all(name => dancing.count(found => name == found.first or name == found.second) == 1)
   Record {
     all_hints: @hinted.size,
     present_hints: @hinted.size,

@@ -45,7 +45,14 @@ test "a forged entry can't break a rule" {
 
 // The diary as a version from before the guest book would have kept it.
 pub fn before_book(diary: Diary) -> Diary {
-  Diary { entries: diary.entries.map(entry => Entry { ..entry, all_hints: 0, first_finish: none, seal: none }) }
+  Diary {
+    entries: diary.entries.map(entry => Entry {
+      ..entry,
+      all_hints: 0,
+      first_finish: none,
+      seal: none,
+    }),
+  }
 }
 
 // This is what the first release left in a player's browser.

@@ -37,7 +37,8 @@ pub fn party_for(night: Night) -> Party {
 const published_text: Str = embed "golden/guest_lists.txt"
 const published_lines: List<Text> = published_text.lines().map(line => Text(line))
 
-// Looks a night's guests up. It's for going through many nights, which would take seconds to choose.
+// Looks a night's guests up. It's for going through many nights, which would take seconds to
+// choose.
 pub fn names_for(night: Night) -> List<Text> {
   line = published_lines[Int(night.occasion) * nights_per_occasion + night.number - 1]
   line.words().list()[1..].map(name => Text(name))

@@ -85,7 +85,11 @@ pub fn tell_mark(mark: Mark) -> Text {
 }
 
 pub fn tell_result(hints: Size) -> Text {
-  if hints == 0 { "finished with no hints ★" } else { "finished with {hints.with_noun("hint", "hints")}" }
+  if hints == 0 {
+    "finished with no hints ★"
+  } else {
+    "finished with {hints.with_noun("hint", "hints")}"
+  }
 }
 
 pub fn tally(marks: [Mark]) -> Text {
