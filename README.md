@@ -20,6 +20,15 @@ It's written in Stet, whose pages are experimental, and needs Node 22.15 or late
 - On a phone of 375 by 667, a fresh night opens with every name and the word field in view. The empty ballroom gives up its room to them, and takes it back for the first dance.
 - The closing explanation names together the guests who share the same word.
 
+## Undo
+
+"Undo" takes back your last move, with no question asked and no redo. It's in the corner under the form or the ending whenever there's a move to take back, and stays in view as the page scrolls. The Tab key reaches it between those and the dance card.
+
+- **A move** is pairing a couple, "Dance again", "Sit down", a hint or starting over, if it changes the floor, the card or the hints. Anything else leaves the move before it to be taken back, including choosing tonight in the book. Pairing a dancing couple again with their names the other way round rewrites their line, so it's a move.
+- **A move and then Undo leave the dancers, their words, the card and the hints on show just as they were.** Nobody is picked, the field is empty, and the page says what was taken back. The result is saved, and the night still counts as visited. A double press does no more than a single one.
+- **Undo never takes back or erases another tab's move, and never changes another night.** There's nothing to take back after an undo, a reload or a change of night, or once another tab has changed this night, even if it then changed it back. Another tab's visit to this night, or play on others, doesn't matter.
+- **The guest book still remembers a hint or a first finish that's taken back,** since you've seen the hint or the answer. This is the one way in which the night isn't as if the move had never been made: the book's rules come first. So a hint that's pressed by mistake still costs the star, and counts again if it's given again. Hints that come back when starting over is undone aren't counted again.
+
 ## The guest book
 
 "Guest book" opens at tonight's occasion, with tonight pointed out. It shows any occasion's 100 nights, and how many are finished and starred. A starred night counts among the finished. Choosing a night opens it and counts as a visit, and a double press does no more than a single one. Just looking changes nothing. The arrow keys, Home and End move among the nights.
@@ -31,8 +40,8 @@ It's written in Stet, whose pages are experimental, and needs Node 22.15 or late
 | Begun | has never been finished, but has a match on its card or has ever had a hint |
 | Unplayed | is any other, even if it's been visited |
 
-- **A night is finished at the moment when nobody is left sitting.** Its result counts every hint given on it until then, in any tab, including those erased by starting over. A hint that's given again after starting over counts again, and a press of Hint that gives nothing new doesn't count.
-- **The first finish is written for good,** since the ending gives the answer away. No move, in any tab, changes or removes it. Starting over still clears the floor, the card and the hints.
+- **A night is finished at the moment when nobody is left sitting.** Its result counts every hint given on it until then, in any tab, including those erased by starting over or by Undo. A hint that's given again after either counts again, and a press of Hint that gives nothing new doesn't count.
+- **The first finish is written for good,** since the ending gives the answer away. No move, in any tab, changes or removes it, and nor does Undo. Starting over still clears the floor, the card and the hints.
 - **The ending** sums up the present attempt, and shows the book's result. "Play the next night" goes to the occasion's next night that has never been finished, wrapping from 100 to 1. If there's none, the ending says so and offers the book. The arrows step by one.
 - **"Copy result"** copies the book's result and the night's link, on two lines, or shows them if the browser won't copy.
 - **The book and a copied result never give away a guest or a word.**
@@ -45,7 +54,7 @@ It's written in Stet, whose pages are experimental, and needs Node 22.15 or late
 - **The page says when some saved progress couldn't be read,** until a later move has been saved. Changing the night counts as a move. That save first sets the damaged text aside in the browser, under "reunion.unread", then "reunion.unread.2" and so on. It isn't offered back.
 - **A match or a hint that can be read, but doesn't fit its night,** is dropped. The page gives the same warning, but only once that night is opened, and the text isn't set aside.
 
-There are three limits, of which the owner has accepted the first two.
+There are three limits, and the owner has accepted them all.
 
 - All nights share one save, so of two moves in different tabs within about 20 milliseconds, one may be lost, even on different nights.
 - A tab whose save has failed may stay unsaved, as it does if another tab saves first. It shows a notice that says so. Other tabs don't know of its hints or finishes.
