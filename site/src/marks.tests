@@ -68,6 +68,26 @@ test "a night's mark agrees with a plain model, whatever is played" (moves: List
   }
 }
 
+test "a night's mark agrees with a plain model, whichever moves are taken back" (
+  steps: List<(Move, Bool)>,
+) {
+  set_time_limit(2m)
+  var diary = Diary {}, model = Model {}
+  for (move, is_undone) in steps {
+    (before, earlier) = (diary.evening_of(first_night), copy model)
+    play(edit diary, move)
+    model.play(move)
+    if is_undone {
+      diary.take_back(diary.receipt_for(first_night, before))
+      model = Model { ..earlier, hints: model.hints, result: model.result }
+      expect not diary.has_more_than(first_night, before)
+    }
+
+    record = diary.record_of(first_night)
+    expect record.mark() == model.mark() and record.all_hints == model.hints
+  }
+}
+
 // The night was finished with a hint, and then again with none, so a lost record could be a star.
 fn replayed_save() -> Text {
   var diary = Diary {}
