@@ -14,6 +14,7 @@ import ./help { HelpButton }
 import ./introduction { Introduction }
 import ./music { MusicButton }
 import ./program { Program }
+import ./undo { UndoButton }
 
 with Copier = BrowserCopier {}
 
@@ -50,6 +51,7 @@ view Hall() {
     <Chairs class="right-wall" aria-label="Guests on the right" guests={game.seating[@half..]}/>
     if game.is_won and game.chosen.is_empty() { <Finale/> } else { <Introduction/> }
   </div>
+  if game.can_undo { <UndoButton/> }
   <div class="papers">
     if game.is_won { <Explanation/> }
     <DanceCard/>

@@ -103,6 +103,10 @@ pub fn Evening.is_dancing(self, couple: Couple) -> Bool {
   @floor.partner_of(couple.first) == couple.second
 }
 
+pub fn Evening.differs_from(self, other: Evening) -> Bool {
+  @floor.dances != other.floor.dances or @card != other.card or @hints != other.hints
+}
+
 // The fullest hint that's been given about the couple who are next to be settled.
 pub fn Evening.current_hint(self) -> Hint? {
   claim (result is not none) == any hint in @hints { is_next_step(@floor, hint.guest) }

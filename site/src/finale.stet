@@ -7,6 +7,7 @@ import ./game
 import ./guest_book
 import ./night { Occasion }
 import ./party { Guest, true_partner }
+import ./undo { UndoNews }
 import ./wording
 
 pub view Finale() {
@@ -51,6 +52,7 @@ pub view Finale() {
         </button>
       }
     </div>
+    if game.remark.tone == :undo { <UndoNews/> }
     if @uncopied is some(text) {
       <div role="alert">
         <p>"This browser wouldn't copy it, so here it is."</p>

@@ -1,7 +1,7 @@
 // The state of the game, and the things that a player can do to it.
 import router
 import storage
-import ./diary { Diary }
+import ./diary { Diary, Receipt }
 import ./evening { Evening }
 import ./floor { Couple }
 import ./invitations { party_for }
@@ -9,13 +9,15 @@ import ./looks { Look, look_of }
 import ./night { Night, Occasion, first_night }
 import ./party { Guest, true_partner }
 import ./presses
-import ./wording
+import ./wording { Move }
 
-pub type Tone = plain | hint | glad | sorry
+pub type Tone = plain | hint | glad | sorry | undo
 pub data Remark { text: Text, tone: Tone }
 
 // A warning is unseen until the move that found the damage is over, so only a later move ends it.
 type Warning = off | unseen | seen
+
+data LastMove { move: Move, receipt: Receipt }
 
 const save_key = "reunion"
 
@@ -48,6 +50,9 @@ pub var typed = ""
 // The answer to the player's last move. It lasts until their next.
 var answer: Remark? = none
 
+var last_move: LastMove? = none
+pub live can_undo = @last_move is not none
+
 pub live floor = @evening.floor
 pub live names = @floor.party.names
 pub live seating = @floor.party.seating()
@@ -59,16 +64,12 @@ pub live is_stuck = @floor.is_stuck()
 pub live first_finish = @diary.record_of(@night).first_finish
 pub live next_unfinished = @diary.next_unfinished(@night)
 live is_newcomer = @night == first_night and @evening.card.is_empty()
-live hint = @evening.current_hint()
+pub live hint_text = @evening.current_hint().map(hint => wording.tell_hint(hint, @floor.party))
 
 // A hint stays up until its couple is dancing, so it takes the place of the usual prompt.
 pub live remark = @answer else Remark {
-  text: if @hint is some(hint) {
-    wording.tell_hint(hint, @floor.party)
-  } else {
-    wording.prompt(@chosen.size, @is_newcomer)
-  },
-  tone: if @hint is none { :plain } else { :hint },
+  text: @hint_text else wording.prompt(@chosen.size, @is_newcomer),
+  tone: if @hint_text is none { :plain } else { :hint },
 }
 
 // The address follows the night, so that it can be sent to a friend, and a reload stays put.
@@ -89,6 +90,7 @@ pub fn open(next: Night) {
   catch_up()
   write_diary()
   clear_choice()
+  if next != @night { @last_move = none }
   @night = next
   read_diary()
   write_diary()
@@ -107,8 +109,9 @@ pub fn open_next_unfinished() {
 pub fn start_over() {
   catch_up()
   clear_choice()
+  before = copy @evening
   @evening = Evening(party_for(@night))
-  write_diary()
+  write_move(:start_over, before)
 }
 
 // A third guest takes the second one's place, so that one guest can be tried against each in turn.
@@ -146,12 +149,13 @@ pub fn introduce() -> Bool {
 pub fn start_dance(couple: Couple) -> Bool {
   catch_up()
   announcement = wording.announce(couple, @floor)
+  before = copy @evening
   @evening.pair(couple) catch refusal {
     @answer = Remark { text: wording.explain_refusal(refusal, couple.word, @names), tone: :sorry }
     return false
   }
 
-  write_diary()
+  write_move(:dance(couple), before)
   clear_choice()
   @answer = Remark { text: announcement, tone: :glad }
   presses.ignore_repeats()
@@ -160,20 +164,40 @@ pub fn start_dance(couple: Couple) -> Bool {
 
 pub fn sit_down(couple: Couple) {
   catch_up()
+  before = copy @evening
   if @evening.is_dancing(couple) { @evening.part(couple.first) }
-  write_diary()
+  write_move(:sit_down(couple), before)
   @answer = none
 }
 
 // Takes a further hint if there is one, and picks the guests that it names.
 pub fn ask_for_hint() {
   catch_up()
+  before = copy @evening
   @evening.take_hint()
-  write_diary()
+  write_move(:hint, before)
   given = @evening.current_hint() else return
   clear_choice()
   @chosen.push(given.guest)
   if given.clue != :guest { @chosen.push(true_partner(given.guest)) }
+}
+
+pub fn undo() {
+  catch_up()
+  presses.ignore_repeats()
+  LastMove { move, receipt } = @last_move.take() else {
+    @answer = Remark {
+      text: "Nothing was taken back: another tab changed this night.",
+      tone: :undo,
+    }
+
+    return
+  }
+
+  change_diary(it => it.take_back(receipt))
+  read_diary()
+  clear_choice()
+  @answer = Remark { text: wording.tell_undo(move, @names), tone: :undo }
 }
 
 // A frozen tab may not be told of other tabs' saves. If there's a newer diary, this runs
@@ -194,13 +218,27 @@ fn read_diary() {
   @evening = @diary.evening_of(@night)
   @answer = none
   if has_damage() { @warning = :unseen }
+  if @last_move is some(last) and not @diary.can_take_back(last.receipt) { @last_move = none }
+}
+
+// A press that changed nothing isn't a move, so the one before it can still be taken back.
+fn write_move(take move: Move, take before: Evening) {
+  write_diary()
+  if @evening.differs_from(before) {
+    @last_move = LastMove { move, receipt: @diary.receipt_for(@night, before) }
+  }
 }
 
 fn write_diary() {
-  (tonight, so_far, rescued) = (@night, @evening, @salvaged)
+  (tonight, so_far) = (@night, @evening)
+  change_diary(it => it.write(tonight, so_far))
+}
+
+fn change_diary(change: pure fn(edit Diary)) {
+  rescued = @salvaged
   @slot.change(it => {
     if rescued is some(nights) { it = nights }
-    it.write(tonight, so_far)
+    change(edit it)
   })
 
   @damaged_text = unreadable_text()

@@ -2,6 +2,7 @@
 import icons { Icon }
 import ./comparison { Comparison }
 import ./game
+import ./undo { UndoNews }
 
 pub view Introduction() {
   live chosen_names = game.chosen.map(guest => copy game.names[guest])
@@ -27,7 +28,12 @@ pub view Introduction() {
       </button>
     </div>
     <div class="remarks" role="status">
-      <p class="remark {game.remark.tone.name}-news">{game.remark.text}</p>
+      if game.remark.tone == :undo {
+        <UndoNews/>
+        if game.hint_text is some(hint) { <p class="remark hint-news">{hint}</p> }
+      } else {
+        <p class="remark {game.remark.tone.name}-news">{game.remark.text}</p>
+      }
       if game.is_stuck {
         <p class="stuck">
           "No two guests who are still sitting share a word. Someone will have to cut in."

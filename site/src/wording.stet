@@ -21,6 +21,18 @@ pub fn announce(couple: Couple, floor: Floor) -> Text {
   }
 }
 
+pub type Move = dance(Couple) | sit_down(Couple) | hint | start_over
+
+pub fn tell_undo(move: Move, names: [Text]) -> Text {
+  match move {
+    :dance(couple) =>
+      "Took back pairing {names[couple.first]} and {names[couple.second]} with {couple.word}."
+    :sit_down(couple) => "Took back sitting {names[couple.first]} and {names[couple.second]} down."
+    :hint => "Took back a hint. The guest book remembers it."
+    :start_over => "Took back starting over."
+  }
+}
+
 pub fn explain_refusal(refusal: Refusal, word: Str, names: [Text]) -> Text {
   if not word.bytes.all(letter => letter is 'A'..='Z') { return "Use only the letters A to Z." }
   match refusal {
