@@ -53,6 +53,7 @@ It's written in Stet, whose pages are experimental, and needs Node 22.15 or late
 - **A night's hint count and first finish are sealed with a checksum,** along with which night it is. A part whose seal doesn't match can't be read, so a damaged number doesn't make a star or move one to another night. A part from before the book has no seal. It's held against its night's guests, and has no mark if none of it fits them.
 - **The page says when some saved progress couldn't be read,** until a later move has been saved. Changing the night counts as a move. That save first sets the damaged text aside in the browser, under "reunion.unread", then "reunion.unread.2" and so on. It isn't offered back.
 - **A match or a hint that can be read, but doesn't fit its night,** is dropped. The page gives the same warning, but only once that night is opened, and the text isn't set aside.
+- **Each move also leaves a random stamp beside the save,** under a key such as "reunion.stamp.tea-37". Undo uses it to notice another tab's move that the save doesn't show. It holds no progress, and the save's own layout is as it was.
 
 There are three limits, and the owner has accepted them all.
 
@@ -128,6 +129,7 @@ So RASE, RETE and ORLE stay refused. Each would give some night a second pairing
 | diary | What's saved, how a damaged save is salvaged, and their claims |
 | wording, looks, tune | Sentences, faces and the waltz, as plain functions |
 | game | The page's state, and the player's moves |
+| stamps | Noticing that another tab has made a move on a night |
 | presses | Dropping the rest of a double press |
 | copier | The clipboard, behind a port that tests can replace |
 | app, and the rest | The views, most with a style sheet of their own |

@@ -9,6 +9,7 @@ import ./looks { Look, look_of }
 import ./night { Night, Occasion, first_night }
 import ./party { Guest, true_partner }
 import ./presses
+import ./stamps
 import ./wording { Move }
 
 pub type Tone = plain | hint | glad | sorry | undo
@@ -17,7 +18,7 @@ pub data Remark { text: Text, tone: Tone }
 // A warning is unseen until the move that found the damage is over, so only a later move ends it.
 type Warning = off | unseen | seen
 
-data LastMove { move: Move, receipt: Receipt }
+data LastMove { move: Move, receipt: Receipt, stamp: Text? }
 
 const save_key = "reunion"
 
@@ -185,7 +186,7 @@ pub fn ask_for_hint() {
 pub fn undo() {
   catch_up()
   presses.ignore_repeats()
-  LastMove { move, receipt } = @last_move.take() else {
+  LastMove { move, receipt, stamp: _ } = @last_move.take() else {
     @answer = Remark {
       text: "Nothing was taken back: another tab changed this night.",
       tone: :undo,
@@ -206,6 +207,7 @@ pub fn undo() {
 pub fn catch_up() {
   @slot.read_again()
   if unreadable_text() != @damaged_text { take_outside_change() }
+  if @last_move is some(last) and last.stamp != stamps.latest(@night) { @last_move = none }
 }
 
 fn take_outside_change() {
@@ -224,9 +226,10 @@ fn read_diary() {
 // A press that changed nothing isn't a move, so the one before it can still be taken back.
 fn write_move(take move: Move, take before: Evening) {
   write_diary()
-  if @evening.differs_from(before) {
-    @last_move = LastMove { move, receipt: @diary.receipt_for(@night, before) }
-  }
+  if not @evening.differs_from(before) { return }
+  if not @slot.has_failed { stamps.renew(@night) }
+  receipt = @diary.receipt_for(@night, before)
+  @last_move = LastMove { move, receipt, stamp: stamps.latest(@night) }
 }
 
 fn write_diary() {

@@ -139,3 +139,110 @@ test "there's nothing to take back after a reload" {
   tab.reload()
   expect not tab.is_visible("Undo")
 }
+
+// The tab finds all that another browser has saved, as if a second tab of its own had saved it.
+fn copy_saves(from: BrowserTab, to: BrowserTab, is_heard: Bool = true) {
+  for key in ["reunion", "reunion.stamp.tea-37"] {
+    to.store(:local, key, from.stored(:local, key), is_heard: is_heard)
+  }
+}
+
+test "another tab's play on another night doesn't matter, and isn't erased" {
+  first = open_tab("/?night=tea-37")
+  introduce(first, "COMPANION", "SUBMARINE", "MAIN")
+  second = open_tab("/?night=rehearsal-1")
+  introduce(second, "PLANET", "PAINTER", "PANT")
+  first.click("Undo")
+  for tab in [first, second] { tab.reload() }
+  expect card(first).is_empty() and dancing(second) == ["PAINTER", "PLANET"]
+}
+
+test "nor does its visit to this night, or a press there that changes nothing" {
+  set_time_limit(2m)
+  first = cut_in_on_tea_37()
+  second = open_tab("/?night=tea-36")
+  second.click("Next night")
+  introduce(second, "SUBMARINE", "TRAMPOLINE", "MINE")
+  expect not second.is_visible("Undo")
+  first.click("Undo")
+  wait(10ms)
+  expect card(second) == ["MAIN", "RAMP"]
+}
+
+test "only the tab that made a night's last move can take it back" {
+  (first, second) = (open_tab("/?night=tea-37"), open_tab("/?night=tea-37"))
+  introduce(first, "COMPANION", "SUBMARINE", "MAIN")
+  introduce(second, "TRAMPOLINE", "GRAMOPHONE", "RAMP")
+  wait(10ms)
+  expect not first.is_visible("Undo")
+  second.click("Undo")
+  wait(10ms)
+  for tab in [first, second] { expect card(tab) == ["MAIN"] and not tab.is_visible("Undo") }
+}
+
+test "a tab that missed another's moves on this night doesn't take them back" {
+  set_time_limit(2m)
+  (tab, other) = (open_tab("/?night=tea-37"), open_tab("/?night=tea-37", browser: "other"))
+  introduce(tab, "COMPANION", "SUBMARINE", "MAIN")
+  copy_saves(tab, other)
+  if each(true, false) {
+    introduce(other, "TRAMPOLINE", "GRAMOPHONE", "RAMP")
+
+    // A tab that runs an earlier version writes no stamp.
+    tab.store(:local, "reunion", other.stored(:local, "reunion"), is_heard: false)
+  } else {
+    start_over(other)
+    introduce(other, "COMPANION", "SUBMARINE", "MAIN")
+    expect other.stored(:local, "reunion") == tab.stored(:local, "reunion")
+    copy_saves(other, tab, is_heard: false)
+  }
+
+  tab.click("Undo")
+  expect news(tab) == "Nothing was taken back: another tab changed this night."
+  expect card(tab) == card(other) and not tab.is_visible("Undo")
+  expect tab.stored(:local, "reunion") == other.stored(:local, "reunion")
+}
+
+test "a tab that missed another night's save, sound or damaged, can still undo" {
+  set_time_limit(2m)
+  is_damaged = each(false, true)
+  (tab, other) = (cut_in_on_tea_37(), open_tab("/?night=rehearsal-1", browser: "other"))
+  copy_saves(tab, other)
+  introduce(other, "PLANET", "PAINTER", "PANT")
+  other.click("Next night")
+  sound = other.stored(:local, "reunion") else ""
+  save = if is_damaged { sound.replace(`"number":2`, `"number":200`) } else { sound }
+  tab.store(:local, "reunion", save, is_heard: false)
+  tab.click("Undo")
+  expect is_warned(tab) == is_damaged
+  expect (tab.stored(:local, "reunion.unread") == save) == is_damaged
+  tab.reload()
+  expect card(tab) == ["MAIN", "RAMP"]
+  tab.visit("/?night=rehearsal-1")
+  expect card(tab) == ["PANT"]
+}
+
+test "a move is taken back when storage is full, for the move, the undo or both" {
+  (is_full_for_move, is_full_for_undo) = each((true, true), (true, false), (false, true))
+  tab = open_tab("/?night=rehearsal-1")
+  introduce(tab, "PLANET", "PAINTER", "PANT")
+  tab.set_storage_full(is_full_for_move)
+  introduce(tab, "PLANET", "CLARINET", "LANE")
+  tab.set_storage_full(is_full_for_undo)
+  tab.click("Undo")
+  expect card(tab) == ["PANT"] and dancing(tab) == ["PAINTER", "PLANET"]
+}
+
+test "a tab whose move wasn't saved doesn't undo over another tab's move" {
+  is_same_night = each(true, false)
+  tab = open_tab("/?night=tea-37")
+  other = open_tab(if is_same_night { "/?night=tea-37" } else { "/?night=tea-38" })
+  tab.set_storage_full(true)
+  introduce(tab, "COMPANION", "SUBMARINE", "MAIN")
+  tab.set_storage_full(false)
+  other.click("Hint")
+  wait(10ms)
+  if is_same_night { expect not tab.is_visible("Undo") } else { tab.click("Undo") }
+  other.reload()
+  expect remark(other).starts_with("Only one guest")
+}
