@@ -11,6 +11,7 @@
   --serif: "Iowan Old Style", "Palatino Linotype", Palatino, Georgia, "Liberation Serif", serif;
   --font-heading: var(--serif);
   --radius: 10px;
+  --wall-width: clamp(255px, 23vw, 290px);
 }
 
 body {
@@ -34,7 +35,7 @@ h2 { font-family: var(--serif); letter-spacing: 0 }
   display: grid;
   grid-template:
     "left ballroom right" auto
-    "left desk right" 1fr / clamp(255px, 23vw, 290px) minmax(0, 1fr) clamp(255px, 23vw, 290px);
+    "left desk right" 1fr / var(--wall-width) minmax(0, 1fr) var(--wall-width);
   gap: 12px 18px;
 }
 
@@ -60,6 +61,10 @@ h2 { font-family: var(--serif); letter-spacing: 0 }
 .desk button:not(.primary) { border: 1px solid #ffffff38; background: none }
 .desk button:not(.primary, :disabled):hover { background: #ffffff14 }
 
+/* The desk leaves a corner free for Undo. */
+.can-undo .remarks { padding-inline: 50px }
+.can-undo .finale { padding-bottom: 44px }
+
 .papers { display: flex; flex-wrap: wrap; align-items: start; justify-content: center; gap: 18px; margin-top: 18px }
 
 .paper {
@@ -82,6 +87,7 @@ h2 { font-family: var(--serif); letter-spacing: 0 }
   .masthead { gap: 2px 0 }
   .masthead .row { gap: 0 }
   .desk { gap: 6px; padding: 8px 8px 6px }
+  .can-undo .remarks { padding-inline-end: 0 }
 
   .hall {
     --portrait-width: clamp(26px, 8vw, 44px);

@@ -40,7 +40,7 @@ view Page() {
 view Hall() {
   live half = game.seating.size / 2
 
-  <div class="hall" class.crowded={@half > 3} style.--rows={@half}>
+  <div class="hall" class.crowded={@half > 3} class.can-undo={game.can_undo} style.--rows={@half}>
     <Ballroom/>
     if game.warns_of_damage {
       <p class="alert warning damage" role="alert">

@@ -4,7 +4,8 @@ import ./floor { Couple }
 import ./game
 
 pub view DanceCard() {
-  <section class="paper light" aria-labelledby="card-title">
+  // It takes the focus when starting over empties it, which leaves the keyboard next to Undo.
+  <section class="paper light" aria-labelledby="card-title" tabindex="-1">
     <h2 id="card-title">"Your dance card"</h2>
     if game.evening.card.is_empty() {
       <p class="muted">

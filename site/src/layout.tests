@@ -1,6 +1,6 @@
 import json
 import test_tabs { BrowserTab, css, open_blank_tab, open_tab, wait }
-import ./app { introduce }
+import ./app { dancing, introduce }
 import ./diary { Diary }
 import ./evening { Evening }
 import ./finale { ball_13_couples, follow_hints }
@@ -71,6 +71,67 @@ test "on a phone, each new dance is seen, and the next ball opens with everyone 
   tab.focus("Start this night over")
   tab.click("Play the next night")
   expect_all_in_view(tab, 667.0)
+}
+
+fn expect_in_window(tab: BrowserTab, selector: Str, width: Int, height: Int) {
+  box = tab.bounding_box(css(selector))
+  expect box.x >= 0.0 and box.x + box.width <= F64(width)
+  expect box.y >= 0.0 and box.y + box.height <= F64(height)
+}
+
+test "on a phone, Undo is in view after a dance, and gone after a change of night" {
+  tab = open_tab("/?night=ball-13")
+  tab.resize(375, 667)
+  introduce(tab, "NEWSPAPER", "ENTERTAINER", "NEAR")
+  expect_in_window(tab, ".undo button", 375, 667)
+  for arrow in ["Next night", "Previous night"] {
+    tab.click(arrow)
+    expect not tab.is_visible("Undo")
+  }
+
+  expect dancing(tab) == ["ENTERTAINER", "NEWSPAPER"]
+}
+
+test "Undo is in view from the masthead to the card, and so is what it took back" {
+  set_time_limit(2m)
+  (width, height) = each((320, 568), (667, 375), (1366, 650))
+  tab = open_blank_tab()
+  tab.resize(width, height)
+  tab.store(:local, "reunion", fullest_save(Night { occasion: :ball, number: 13 }))
+  tab.visit("/")
+  for action in ["Sit down", "Dance again"] {
+    tab.click("{action}: NEWSPAPER and ENTERTAINER")
+    for place in ["How to play", "Start this night over"] {
+      tab.focus(place)
+      expect_in_window(tab, ".undo button", width, height)
+    }
+
+    expect not tab.overflows_horizontally(css("html"))
+  }
+
+  tab.click("Undo")
+  expect_in_window(tab, ".undo-news", width, height)
+}
+
+test "Undo covers nothing in the form or the ending" {
+  set_time_limit(2m)
+  tab = open_blank_tab()
+  if each(true, false) { tab.add_touch_screen() }
+  tab.visit("/")
+  for (first, second, word) in [
+    ("PLANET", "CLARINET", "LANE"),
+    ("PLANET", "PAINTER", "PANT"),
+    ("CHARIOT", "CLARINET", "CART"),
+  ] {
+    introduce(tab, first, second, word)
+    for width in [320, 480, 768, 1000, 1440] {
+      tab.resize(width, 800)
+      undo = tab.bounding_box("Undo")
+      for box in tab.bounding_boxes(css(".desk p, .desk input, .desk button")) {
+        expect box.y + box.height <= undo.y or box.x >= undo.x + undo.width
+      }
+    }
+  }
 }
 
 test "long names don't push the dance card's button off a small phone" {

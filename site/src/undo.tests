@@ -1,8 +1,9 @@
-import test_tabs { BrowserTab, css, open_tab, wait }
+import test_tabs { BrowserTab, css, open_blank_tab, open_tab, wait }
 import ./app { chosen, dancing, introduce, remark }
 import ./damage { is_warned }
 import ./finale { start_over, win_first_night }
 import ./guest_book { mark_of }
+import ./presses { Way, press_by, state_of }
 
 with test_tabs
 
@@ -138,6 +139,50 @@ test "there's nothing to take back after a reload" {
   expect tab.is_visible("Undo")
   tab.reload()
   expect not tab.is_visible("Undo")
+}
+
+test "by keyboard, Undo is just past the form and the ending, and just before the card" {
+  (move, key, presses) =
+    each(("pair", "tab", 3), ("finish", "tab", 4), ("start over", "shift+tab", 1))
+  tab = open_tab("/?night=rehearsal-1")
+  if move == "finish" { introduce(tab, "CHARIOT", "CLARINET", "CART") }
+  for name in ["PLANET", "PAINTER"] { tab.click(name) }
+  tab.type("Childhood word", "PANT")
+  tab.press("enter")
+  if move == "start over" {
+    for control in ["Start this night over", "Start over"] { tab.press_in(control, "space") }
+  }
+
+  for _ in 0..presses { tab.press(key) }
+  expect tab.is_focused("Undo")
+  tab.press("enter")
+  expect tab.is_focused(css(".undo-news")) and card(tab).has("PANT") == (move == "start over")
+}
+
+// At the foot of a long page, Undo scrolls back to the form, and leaves something else in its
+// place.
+test "a double press of Undo leaves the page as a single one does" {
+  set_time_limit(3m)
+  way = each(Way.mouse, Way.finger, Way.enter, Way.space)
+  states = [1, 2].map(presses => {
+    tab = open_blank_tab(browser: "{presses} presses")
+    if way == :finger { tab.add_touch_screen() }
+    tab.resize(320, 400)
+    tab.visit("/")
+    win_first_night(tab)
+    tab.focus("Start this night over")
+    if way is :enter | :space { tab.focus("Undo") }
+    box = tab.bounding_box("Undo")
+    for _ in 0..presses {
+      press_by(tab, way, box.x + box.width / 2.0, box.y + box.height / 2.0)
+      wait(400ms)
+    }
+
+    expect card(tab) == ["PANT"]
+    state_of(tab)
+  })
+
+  expect states[0] == states[1]
 }
 
 // The tab finds all that another browser has saved, as if a second tab of its own had saved it.
