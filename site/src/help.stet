@@ -44,6 +44,11 @@ view Rules() {
       " Pair a dancer with someone new, and their old partner sits down."
     </li>
     <li>
+      <b>"Undo takes back your last move:"</b>
+      " a pairing, sitting down, a hint or starting over. It goes back one move only, and not "
+      "after a reload, a change of night or another tab's move on this night."
+    </li>
+    <li>
       <b>"Look for the wallflower,"</b>
       " a guest with only one possible partner. As you type, your word lights up in everyone who "
       "carries it."
@@ -52,7 +57,7 @@ view Rules() {
       <b>"Fill the guest book."</b>
       " It lists all 400 nights, and opens any of them. Finish a night without ever taking a hint "
       "on it to earn a ★, or else the book notes how many you took. False leads cost nothing. "
-      "Starting over doesn't take a hint back, and your first finish stands for good."
+      "A hint still counts after Undo or starting over, and your first finish stands for good."
     </li>
   </ul>
 }
