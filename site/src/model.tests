@@ -21,10 +21,14 @@ type Move =
   | step_out
   | change_tab
   | start_over
+  | undo
 
 data Line { first: Text, second: Text, word: Text, is_dancing: Bool = true }
 
 fn Line.has(self, name: Str) -> Bool { @first == name or @second == name }
+
+// Which tab made the last move, and how things stood before it.
+data LastMove { tab: Int, card: List<Line>, clues: List<Int> }
 
 type Model {
   names: List<Text>,
@@ -35,6 +39,7 @@ type Model {
   clues: List<Int> = [0, 0, 0],
   all_hints: Int = 0,
   result: Text? = none,
+  last_move: LastMove? = none,
 }
 
 fn Model.new(take names: List<Text>) -> Model {
@@ -139,6 +144,7 @@ test "two tabs agree with a plain model of the game" {
 
   // Shuffled moves seldom fill the floor, so half of the games begin with it full.
   for couple in 0..3 * (number % 2) {
+    model.last_move = LastMove { tab: 0, card: model.card, clues: model.clues }
     try_line(tabs[0], edit model, model.true_match(guests, couple))
     expect_to_show(tabs[0], model)
   }
@@ -146,11 +152,13 @@ test "two tabs agree with a plain model of the game" {
   var moves = List<Move>.filled(8, :any_match)
     + List<Move>.filled(3, :wild_guess)
     + List<Move>.filled(3, :press_card)
+    + List<Move>.filled(3, :undo)
   moves.extend(Move.all)
   rng.shuffle(edit moves)
   for move in moves {
     tab = tabs[active]
     line = copy model.matches[rng.below(model.matches.size)]
+    before = LastMove { tab: active, card: model.card, clues: model.clues }
     match move {
       :true_match => try_line(tab, edit model, model.true_match(guests, rng.below(3)))
       :any_match => try_line(tab, edit model, line)
@@ -159,6 +167,7 @@ test "two tabs agree with a plain model of the game" {
         try_line(tab, edit model, Line { ..line, first: picked[0], second: picked[1] })
       }
       :press_card => if not model.card.is_empty() {
+        wait(1s)  // Straight after the same line's "Dance again", this would be a double press.
         at = rng.below(model.card.size)
         tab.click(css(".card-line:nth-child({at + 1}) button"))
         if model.card[at].is_dancing {
@@ -183,10 +192,24 @@ test "two tabs agree with a plain model of the game" {
         model.card.clear()
         model.clues.fill(0)
       }
+      :undo => if copy model.last_move is some(last) and last.tab == active {
+        tab.click("Undo")
+        model.card = last.card
+        model.clues = last.clues
+      }
+    }
+
+    if move is :undo | :reload | :step_out {
+      if model.last_move?.tab == active { model.last_move = none }
+    } else if model.card != before.card or model.clues != before.clues {
+      model.last_move = before
     }
 
     wait(10ms)
-    for shown in tabs { expect_to_show(shown, model) }
+    for i, shown in tabs {
+      expect_to_show(shown, model)
+      expect shown.is_visible("Undo") == (model.last_move?.tab == i)
+    }
   }
 
   // Every game ends with a full floor, so that the book has to show all the hints that were taken.
