@@ -85,6 +85,9 @@ These are about the game's own nights.
 - **Writing a move in the diary never changes or removes a first finish,** on any night, or changes another night's mark. What it writes has a seal that matches.
 - **A night's first finish is written exactly when** a move first leaves nobody sitting, with the night's count of hints. That count goes up by each hint that a move adds to the evening, and never down, and the night is starred exactly when it's still 0. That the page writes every move, and the record that's read from a save from before the book, are only tested.
 - **Each of an occasion's 100 marks** follows from that night's record as the table above says, and the next night to play is the nearest that has no first finish, or none exactly when all have one.
+- **A move that's taken back in the diary** reads back with the dancers, words, card and hints of the evening that was kept from before it. That the page keeps the right evening, and which presses are moves, are only tested.
+- **Taking a move back never changes another night, and does nothing if this night's entry is no longer what the move wrote.** Noticing another tab's move by its stamp is only tested.
+- **Taking a move back keeps the night's first finish and a seal that matches, and never lowers its count of hints.** Nor does it raise the count, as long as that already covered the hints from before the move. That it did is only tested.
 - **A night only starts over after a yes** in a confirming dialog. This one rests on Stet's experimental model of pages. That the yes erases the night, and that no other move saves an older evening over it, are only tested.
 
 The proofs stop at plain values. They don't cover reading the word files, what's drawn, which move a click makes and with which guests, or the diary's trip through JSON and the browser's storage. They're about calls that return, though pairing two of the guests and finding a hint's word are also proved never to panic.
@@ -98,11 +101,12 @@ The search that chooses guests isn't proved to end, or to find a good list. Each
 - All 400 nights open, and a separate brute-force count finds one pairing in each. Everyday words are enough to reach it, hints give only those, and every night has false leads.
 - All 400 nights keep their published guests, both in native code and in the page's JavaScript.
 - The known words are all those in the two lists, each fits in the field, and the lists haven't shrunk. Only ten obscenities are looked for.
-- Everything that the page draws or says, including the wording of hints, the totals and the closing explanation. Eight shuffled games, each in two tabs, are compared with a plain model after every move.
+- Everything that the page draws or says, including the wording of hints, the totals and the closing explanation. Eight shuffled games, each in two tabs, are compared with a plain model after every move and undo.
 - That each move is saved, and reloading, several tabs at once, every control in a tab that missed a save, full storage and a save from the first release.
 - Damaged saves and their warning, with nine kinds of damage to each of three nights, and in tabs that are already open.
 - The guest book as it's drawn: its signs, spoken names and totals, its keys, that looking changes nothing, and that it and a copied result name no guest or word. Marks are compared with a plain model over generated games, from new saves and old, and at the end of the games in two tabs.
-- That a damaged seal, count or night's number is noticed and makes no star.
+- Undo on the page: each kind of move, what it says, the keyboard, other tabs, missed and damaged saves and full storage, and that it stays in view. Marks are compared with a plain model over generated games in which any move may be taken back.
+, count or night's number is noticed and makes no star.
 - That a double press leaves the page as a single one does, by mouse, finger, Enter and Space.
 - Links to a night, and which night was last visited, which four shuffled walks compare with a plain model.
 - The layout from 320 to 1440 pixels wide, on the nights with the longest words and names, and that a fresh night is all in view on three sizes of phone, with and without a touch screen.
@@ -126,7 +130,7 @@ So RASE, RETE and ORLE stay refused. Each would give some night a second pairing
 | letters, dictionary, party, floor, hints, evening | The rules and their claims, with no vars or views |
 | word_lists, night, invitations | The words, and how a night's guests are chosen |
 | marks | What the guest book remembers of a night, its mark, and their claims |
-| diary | What's saved, how a damaged save is salvaged, and their claims |
+| diary | What's saved, how a damaged save is salvaged, how a move is taken back, and their claims |
 | wording, looks, tune | Sentences, faces and the waltz, as plain functions |
 | game | The page's state, and the player's moves |
 | stamps | Noticing that another tab has made a move on a night |
@@ -134,4 +138,4 @@ So RASE, RETE and ORLE stay refused. Each would give some night a second pairing
 | copier | The clipboard, behind a port that tests can replace |
 | app, and the rest | The views, most with a style sheet of their own |
 
-The page uses Stet's look, icons, tabs, dialogs and toasts. It leaves out the combobox, since suggestions would give the words away; data_table, since the dance card is a short list with nothing to sort or filter, and the guest book is a grid of buttons with no columns; list_keys, since it moves along one axis and the book has two; shortcuts, since no key is a command of its own; and tooltips, since nothing needs more than a button's own title.
+The page uses Stet's look, icons, tabs, dialogs and toasts. It leaves out the combobox, since suggestions would give the words away; data_table, since the dance card is a short list with nothing to sort or filter, and the guest book is a grid of buttons with no columns; list_keys, since it moves along one axis and the book has two; extra/undo, since there's one step, no redo, and the book's part mustn't go back; a toast for Undo, since the button has to stay for as long as there's a move to take back; shortcuts, since no key is a command of its own; and tooltips, since nothing needs more than a button's own title.
