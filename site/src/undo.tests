@@ -1,8 +1,11 @@
+import json
 import test_tabs { BrowserTab, css, open_blank_tab, open_tab, wait }
 import ./app { chosen, dancing, introduce, remark }
-import ./damage { is_warned }
+import ./damage { is_warned, open_with }
+import ./diary { before_book }
 import ./finale { start_over, win_first_night }
-import ./guest_book { mark_of }
+import ./guest_book { finished_diary, mark_of, nights_of }
+import ./night { Occasion }
 import ./presses { Way, press_by, state_of }
 
 with test_tabs
@@ -290,4 +293,23 @@ test "a tab whose move wasn't saved doesn't undo over another tab's move" {
   if is_same_night { expect not tab.is_visible("Undo") } else { tab.click("Undo") }
   other.reload()
   expect remark(other).starts_with("Only one guest")
+}
+
+test "with all 400 nights saved, a move and an undo leave the save as it was" {
+  set_time_limit(3m)
+  save = json.encode(finished_diary(Occasion.all.flat_map(nights_of)))
+  tab = open_with(save, "/")
+  start_over(tab)
+  expect tab.stored(:local, "reunion") != save
+  tab.click("Undo")
+  expect tab.stored(:local, "reunion") == save
+}
+
+test "a night from before the book keeps its mark when its first move is taken back" {
+  tab = open_with(json.encode(before_book(finished_diary(nights_of(:tea)[..2]))), "/")
+  start_over(tab)
+  tab.click("Undo")
+  tab.reload()
+  expect tab.is_visible("You reunited 3 couples, with no false leads and 2 hints.")
+  expect mark_of(tab, "Tea dance", 2) == "finished with 2 hints" and not is_warned(tab)
 }
