@@ -65,32 +65,35 @@ There are three limits, and the owner has accepted them all.
 
 ### Proved
 
-These hold for any dictionary and any guests. The claims about moves are on `Evening`, which is what the page calls.
+The proofs cover the rules and what goes into the save. For every rule below, the page's own part is only tested: which move a press makes, that each move is saved, the trip through the browser's storage, other tabs, reading the word files, and all that's drawn or said.
+
+These hold for any dictionary and any guests.
 
 - **A word is accepted exactly when** the guests are two different people, and it's in the dictionary, has at least four letters, and appears in order in both of them. A refused word leaves the floor, the card and the hints as they were.
 - **Each guest has one partner at a time,** who dances with them alone. Cutting in sits the old partners down and disturbs nobody else. Nor does sitting a couple down, and a hint moves nobody.
-- **A party has exactly one pairing that includes everyone,** counting every word in its dictionary, and no name twice. The floor is full exactly when nobody is sitting, and then it has that pairing.
+- **A guest list has exactly one pairing that includes everyone,** counting every word in the dictionary, and it has no name twice. The floor is full exactly when nobody is sitting, and then it has that pairing.
 - **A dead end is found exactly when** some guests are sitting and no two of them share a word. It's never found while every couple on the floor is right.
 - **The dance card** has only valid matches, one line for a couple, and a line for everyone who's dancing. Pairing, sitting down and hints never take a couple off it.
 - **A hint** is about a guest who isn't yet with their true partner, and could dance with nobody else, apart from guests who are already rightly paired. A guest's four hints come in order, the word that they give would be accepted, and pairing the two never parts a couple who were right.
 - **The seating** has each guest once, in alphabetical order, and the list of couples has each dancing couple once.
-- **The places found for a word's letters** in a name spell it, in order.
+- **The letters picked out in a name** spell the word, in order, whenever the name carries it.
 
 These are about the game's own nights.
 
 - **A night is checked and played with all the known words,** and has its occasion's number of guests. No save, however damaged, changes its guests or words, or breaks a rule above, but a damaged one can lose progress.
-- **An evening that's written in the diary reads back** with the same dancers, card and hints, as long as the night's guests and words are the same. Writing one night leaves the others as they were, and a night that was never written opens with an empty card and no hints.
-- **Of the entries that could be read from a damaged save,** one is kept for every night that they name, and none is made up. Reading them, and choosing between two for one night, are only tested.
-- **A night's entry is reported as not fitting exactly when** it differs from the evening that was read from it. Showing the warning is only tested.
-- **Writing a move in the diary never changes or removes a first finish,** on any night, or changes another night's mark. What it writes has a seal that matches.
-- **A night's first finish is written exactly when** a move first leaves nobody sitting, with the night's count of hints. That count goes up by each hint that a move adds to the evening, and never down, and the night is starred exactly when it's still 0. That the page writes every move, and the record that's read from a save from before the book, are only tested.
-- **Each of an occasion's 100 marks** follows from that night's record as the table above says, and the next night to play is the nearest that has no first finish, or none exactly when all have one.
-- **A move that's taken back in the diary** reads back with the dancers, words, card and hints of the evening that was kept from before it. That the page keeps the right evening, and which presses are moves, are only tested.
-- **Taking a move back never changes another night, and does nothing if this night's entry is no longer what the move wrote.** Noticing another tab's move by its stamp is only tested.
-- **Taking a move back keeps the night's first finish and a seal that matches, and never lowers its count of hints.** Nor does it raise the count, as long as that already covered the hints from before the move. That it did is only tested.
-- **A night only starts over after a yes** in a confirming dialog. This one rests on Stet's experimental model of pages. That the yes erases the night, and that no other move saves an older evening over it, are only tested.
+- **A saved night opens with the same dancers, card and hints,** as long as its guests and the word lists haven't changed. Saving one night leaves the others as they were, and a night that was never saved opens with an empty card and no hints.
+- **Every night that can be read from a damaged save is kept,** and none is made up. Which parts can be read, and the choice between two for one night, are only tested.
+- **A saved match or hint that doesn't fit its night is noticed** when that night opens, and a sound night is never taken for one that doesn't fit. Damage that still fits the rules, such as a dancing couple changed to a sitting one, isn't noticed.
+- **No move changes or removes a first finish,** on any night, or changes another night's mark. The seal that it writes always matches. That the seal catches damage is only tested.
+- **A night's first finish is written exactly when** a move first leaves nobody sitting. It has the count of all the night's hints until then, which never goes down, and it's starred exactly when that's 0.
+- **Each night's mark** follows from its first finish, hints and card, as the table above says. Working those out for a save from before the book is only tested.
+- **The next night to play** is the occasion's next that has never been finished, and there's none exactly when all 100 have been.
+- **Undo puts back the dancers, words, card and hints** that the page kept from before the move. That it keeps the right ones, and which presses are moves, are only tested.
+- **Undo never changes another night, and does nothing if this night's save is no longer as the move left it.** Noticing another tab's move in any other way is only tested, as when it leaves the night looking the same or this tab's save has failed.
+- **Undo keeps the night's first finish, never lowers its count of hints, and leaves a seal that matches.** That it never counts a hint twice is partly proved: the proof assumes that the hints from before the move had been counted.
+- **A night only starts over after a yes** in a dialog. This proof rests on Stet's experimental model of pages. That the yes erases the night, and that no other move erases it by saving an older card, are only tested.
 
-The proofs stop at plain values. They don't cover reading the word files, what's drawn, which move a click makes and with which guests, or the diary's trip through JSON and the browser's storage. They're about calls that return, though pairing two of the guests and finding a hint's word are also proved never to panic.
+Each rule says what's true once a step has finished, and not that it can't crash. Only pairing two guests and finding a hint's word are also proved never to crash.
 
 ### Checked at run time
 
@@ -106,8 +109,8 @@ The search that chooses guests isn't proved to end, or to find a good list. Each
 - Damaged saves and their warning, with nine kinds of damage to each of three nights, and in tabs that are already open.
 - The guest book as it's drawn: its signs, spoken names and totals, its keys, that looking changes nothing, and that it and a copied result name no guest or word. Marks are compared with a plain model over generated games, from new saves and old, and at the end of the games in two tabs.
 - Undo on the page: each kind of move, what it says, the keyboard, other tabs, missed and damaged saves and full storage, and that it stays in view. Marks are compared with a plain model over generated games in which any move may be taken back.
-, count or night's number is noticed and makes no star.
-- That a double press leaves the page as a single one does, by mouse, finger, Enter and Space.
+- That a damaged seal, count or night's number is noticed and makes no star.
+- That a double press leaves the page as a single one does, by mouse, finger, Enter and Space, when it pairs a couple or is on Undo or in the guest book. One on "Sit down" counts twice, so the couple may dance again.
 - Links to a night, and which night was last visited, which four shuffled walks compare with a plain model.
 - The layout from 320 to 1440 pixels wide, on the nights with the longest words and names, and that a fresh night is all in view on three sizes of phone, with and without a touch screen.
 
