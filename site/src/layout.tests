@@ -178,7 +178,7 @@ fn longest_on_card(night: Night, part: Str) -> Int? {
 }
 
 // A save in which the night is won, and every false lead is on the card too.
-fn fullest_save(night: Night) -> Text {
+pub fn fullest_save(night: Night) -> Text {
   party = party_for(night)
   couples = all_couples(party.names)
   var evening = Evening(party)

@@ -1,5 +1,9 @@
-import test_tabs { BrowserTab, css, open_tab, wait }
+import random
+import test_tabs { BrowserTab, css, open_blank_tab, open_tab, wait }
 import ./app { dancing, introduce }
+import ./finale { start_over }
+import ./layout { fullest_save }
+import ./night { Night }
 
 with test_tabs
 
@@ -67,4 +71,95 @@ test "the warning goes once the progress is saved" {
   expect not says_unsaved(tab)
   tab.reload()
   expect dancing(tab) == ["COMPANION", "GRAMOPHONE", "SUBMARINE", "TRAMPOLINE"]
+}
+
+type Step = pair | press_card | hint | start_over | undo | step_out | change_tab | fill_or_free
+
+fn play(tab: BrowserTab, step: Step, edit rng: random.Rng) {
+  lines = tab.count(css(".card-line"))
+  match step {
+    :pair => {
+      matches = [("PLANET", "PAINTER", "PANT"), ("CHARIOT", "CLARINET", "CART")]
+      (first, second, word) = matches[if dancing(tab).has("PLANET") { 1 } else { 0 }]
+      tab.press("escape")
+      introduce(tab, first, second, word)
+    }
+    :press_card => if lines > 0 {
+      tab.click(css(".card-line:nth-child({rng.below(lines) + 1}) button"))
+    }
+    :hint => if dancing(tab).size < 4 { tab.click("Hint") }
+    :start_over => if lines > 0 { start_over(tab) }
+    :undo => if tab.is_visible("Undo") { tab.click("Undo") }
+    :step_out => for arrow in ["Next night", "Previous night"] { tab.click(arrow) }
+    :change_tab | :fill_or_free => {}
+  }
+}
+
+fn progress(tab: BrowserTab) -> List<Text> {
+  tab.texts(css(".guest.dancing, .card-line, .summary, .result"))
+}
+
+// The book covers the page, so it has to give the warning itself.
+fn look_in_book(tab: BrowserTab) -> (Text, Bool) {
+  tab.press_in("Guest book", "enter")
+  seen = (tab.name_of(css("#night-1")), tab.has_text(css("dialog"), "isn't saved"))
+  tab.press("escape")
+  seen
+}
+
+// A page test is too slow for generated inputs, so a number seeds each game.
+test "a tab shows what a reload would, or else says that it isn't saved" {
+  set_time_limit(3m)
+  var rng = random.new(each(1..=6))
+  tabs = [open_tab("/?night=rehearsal-1"), open_tab("/?night=rehearsal-1")]
+  reloaded = open_blank_tab()
+  var active = 0, is_full = false, steps = List<Step>.filled(4, :pair)
+  for _ in 0..3 { steps.extend(Step.all) }
+  rng.shuffle(edit steps)
+  for step in steps {
+    if step == :change_tab { active = 1 - active }
+    if step == :fill_or_free {
+      is_full = not is_full
+      for tab in tabs { tab.set_storage_full(is_full) }
+    }
+
+    before = reloaded.stored(:local, "reunion")
+    play(tabs[active], step, edit rng)
+    wait(1s)
+    if reloaded.stored(:local, "reunion") != before { expect not says_unsaved(tabs[active]) }
+
+    reloaded.visit("/?night=rehearsal-1")
+    (saved_mark, _) = look_in_book(reloaded)
+    for tab in tabs {
+      dismiss_all(tab)
+      expect progress(tab) == progress(reloaded) or says_unsaved(tab)
+      (mark, book_says_unsaved) = look_in_book(tab)
+      expect mark == saved_mark or book_says_unsaved
+    }
+  }
+}
+
+test "in any window, the warning is in view and clear of whichever control is in use" {
+  set_time_limit(3m)
+  (width, height) = each((320, 568), (375, 553), (375, 667), (667, 375), (768, 800), (1366, 650))
+  tab = open_blank_tab()
+  tab.resize(width, height)
+  tab.store(:local, "reunion", fullest_save(Night { occasion: :ball, number: 13 }))
+  tab.visit("/")
+  tab.set_storage_full(true)
+  tab.click("Sit down: NEWSPAPER and ENTERTAINER")
+  for control in ["Childhood word", "Dance", "Hint", "Guest book"] {
+    for place in ["How to play", "Start this night over"] {
+      tab.focus(place)
+      for target in [place, control] {
+        tab.focus(target)
+        expect_in_view(tab, warning(), height)
+        box = tab.bounding_box(warning())
+        expect not box.overlaps(tab.bounding_box(target))
+        expect not box.overlaps(tab.bounding_box("Undo"))
+      }
+    }
+  }
+
+  expect not tab.overflows_horizontally(css("html")) and not tab.overflows_horizontally(warning())
 }
