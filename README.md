@@ -48,6 +48,7 @@ It's written in Stet, whose pages are experimental, and needs Node 22.15 or late
 
 ## Saves
 
+- **The page never shows a move or a result that it failed to save without saying so.** "Your latest progress isn't saved." takes a strip at the top of the window, and is repeated at the ending and in the guest book. It can't be dismissed, and goes once the progress is saved, which each later move tries again. The page starts below the strip and scrolls under it, so it doesn't cover Undo, or the field, Dance or Hint while they're in use.
 - **A sound save from any earlier version** opens with the same dancers, card and hints, and no warning. In one from before the book, a night with a full floor is finished, with the hints that were saved. Any other has never been finished, and its saved hints count.
 - **Damage to one night's part of the save costs only that night,** and only that night's mark. Every night whose part can be read opens as it was left. If two parts name the same night, one with a seal is kept, or else the one that suits its guests. Nothing is guessed from a save that can't be parsed as a whole, though a tab that's already open keeps what it had.
 - **A night's hint count and first finish are sealed with a checksum,** along with which night it is. A part whose seal doesn't match can't be read, so a damaged number doesn't make a star or move one to another night. A part from before the book has no seal. It's held against its night's guests, and has no mark if none of it fits them.
@@ -58,7 +59,7 @@ It's written in Stet, whose pages are experimental, and needs Node 22.15 or late
 There are three limits, and the owner has accepted them all.
 
 - All nights share one save, so of two moves in different tabs within about 20 milliseconds, one may be lost, even on different nights.
-- A tab whose save has failed may stay unsaved, as it does if another tab saves first. It shows a notice that says so. Other tabs don't know of its hints or finishes.
+- A tab whose save has failed may stay unsaved, as it does if another tab saves first. It goes on saying so. Other tabs don't know of its hints or finishes.
 - A version from before the book, such as a tab that's been open since then, takes the new save for a damaged one. Its next move sets that text aside and saves without the book's part, so the marks are then those of a save from before the book.
 
 ## The rules, and how they're kept
@@ -106,6 +107,7 @@ The search that chooses guests isn't proved to end, or to find a good list. Each
 - The known words are all those in the two lists, each fits in the field, and the lists haven't shrunk. Only ten obscenities are looked for.
 - Everything that the page draws or says, including the wording of hints, the totals and the closing explanation. Eight shuffled games, each in two tabs, are compared with a plain model after every move and undo.
 - That each move is saved, and reloading, several tabs at once, every control in a tab that missed a save, full storage and a save from the first release.
+- The warning of a failed save. In six shuffled games in two tabs, with storage filling and freeing, each tab shows what a reload would or else warns. The warning stays in view, and clear of Undo and the focused control, in six sizes of window.
 - Damaged saves and their warning, with nine kinds of damage to each of three nights, and in tabs that are already open.
 - The guest book as it's drawn: its signs, spoken names and totals, its keys, that looking changes nothing, and that it and a copied result name no guest or word. Marks are compared with a plain model over generated games, from new saves and old, and at the end of the games in two tabs.
 - Undo on the page: each kind of move, what it says, the keyboard, other tabs, missed and damaged saves and full storage, and that it stays in view. Marks are compared with a plain model over generated games in which any move may be taken back.
@@ -141,4 +143,4 @@ So RASE, RETE and ORLE stay refused. Each would give some night a second pairing
 | copier | The clipboard, behind a port that tests can replace |
 | app, and the rest | The views, most with a style sheet of their own |
 
-The page uses Stet's look, icons, tabs, dialogs and toasts. It leaves out the combobox, since suggestions would give the words away; data_table, since the dance card is a short list with nothing to sort or filter, and the guest book is a grid of buttons with no columns; list_keys, since it moves along one axis and the book has two; extra/undo, since there's one step, no redo, and the book's part mustn't go back; a toast for Undo, since the button has to stay for as long as there's a move to take back; shortcuts, since no key is a command of its own; and tooltips, since nothing needs more than a button's own title.
+The page uses Stet's look, icons, tabs, dialogs and toasts. It leaves out the combobox, since suggestions would give the words away; data_table, since the dance card is a short list with nothing to sort or filter, and the guest book is a grid of buttons with no columns; list_keys, since it moves along one axis and the book has two; extra/undo, since there's one step, no redo, and the book's part mustn't go back; a toast for Undo, since the button has to stay for as long as there's a move to take back; a toast or Stet's own notice for a failed save, since either can be dismissed, and lies over the form on a phone; shortcuts, since no key is a command of its own; and tooltips, since nothing needs more than a button's own title.

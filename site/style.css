@@ -12,7 +12,14 @@
   --font-heading: var(--serif);
   --radius: 10px;
   --wall-width: clamp(255px, 23vw, 290px);
+
+  /* The warning of a failed save takes the top of the window, and the page has the rest. */
+  --warning-height: 0px;
+  --window-height: calc(100dvh - var(--warning-height));
+  scroll-padding-top: var(--warning-height);
 }
+
+:root:has(.unsaved-strip) { --warning-height: 1.75rem }
 
 body {
   min-height: 100dvh;

@@ -15,6 +15,7 @@ import ./introduction { Introduction }
 import ./music { MusicButton }
 import ./program { Program }
 import ./undo { UndoButton }
+import ./unsaved { UnsavedWarning }
 
 with Copier = BrowserCopier {}
 
@@ -24,6 +25,7 @@ claim before game.start_over() { dialog.confirm returned true }
 claim never uses Evening.new except [game.start_over, Diary.evening_of]
 
 view Page() {
+  <UnsavedWarning/>
   <main class="reunion dark" on.keydown.escape={game.clear_choice()}>
     <header class="masthead">
       <h1>"The Reunion " <em>"of"</em> " Long Words"</h1>

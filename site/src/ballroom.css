@@ -9,14 +9,14 @@ svg {
 }
 
 /* In a short window the top of the wall is cropped, so that the form stays in sight. */
-@media (min-width: 1000px) { svg { max-height: max(270px, 100dvh - 335px) } }
+@media (min-width: 1000px) { svg { max-height: max(270px, var(--window-height) - 335px) } }
 @media (max-width: 999px) { svg { max-height: max(46vw, 30dvh) } }
 
 /* On a phone, an empty floor only gets the room that the masthead, the guests and the form leave. */
 @media (max-width: 479px) {
   svg.vacant {
     --guests-height: var(--rows) * (var(--portrait-width) * 1.5 + 14px);
-    max-height: clamp(15vw, 100dvh - var(--frame-height) - var(--guests-height), max(46vw, 30dvh));
+    max-height: clamp(15vw, var(--window-height) - var(--frame-height) - var(--guests-height), max(46vw, 30dvh));
   }
 
   .caption { translate: 0 48px }

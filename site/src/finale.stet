@@ -8,6 +8,7 @@ import ./guest_book
 import ./night { Occasion }
 import ./party { Guest, true_partner }
 import ./undo { UndoNews }
+import ./unsaved { UnsavedNote }
 import ./wording
 
 pub view Finale() {
@@ -32,6 +33,7 @@ pub view Finale() {
     if game.first_finish is some(hints) {
       <p class="result">"In the guest book: {wording.tell_result(hints)}"</p>
     }
+    <UnsavedNote/>
     if game.next_unfinished is none {
       <p class="all-finished">"You've finished all 100 {game.night.occasion.title} nights."</p>
     }

@@ -27,8 +27,11 @@ live slot = storage.slot(
   save_key,
   Diary {},
   from_text: Diary.from_sound_text,
+  shows_notice: false,
   on.outside_change: take_outside_change(),
 )
+
+pub live is_unsaved = @slot.has_failed
 
 // The slot doesn't report another tab's text if it can't read it.
 live other_tabs = storage.watch(save_key, on.outside_change: catch_up())

@@ -6,6 +6,7 @@ import ./game
 import ./marks { Mark }
 import ./night { Night, NightNumber, Occasion, nights_per_occasion }
 import ./presses
+import ./unsaved { UnsavedNote }
 import ./wording
 
 var is_open = false
@@ -54,6 +55,7 @@ view OpenBook() {
       view label(page) { {page.title} }
     </tabs.Tabs>
     <p class="tally" role="status">{wording.tally(@marks)}</p>
+    <UnsavedNote/>
     <tabs.Panel id="book-pages" class="page" tabindex="-1" key={@occasion.name}>
       <Nights occasion={@occasion} marks={@marks}/>
     </tabs.Panel>

@@ -1,5 +1,5 @@
 /* The button lies in the desk's corner, and holds on to the window's edge when that scrolls away. */
-.undo { position: sticky; top: 0; bottom: 0; width: fit-content; margin-top: -52px; padding: 6px 9px; pointer-events: none }
+.undo { position: sticky; top: var(--warning-height); bottom: 0; width: fit-content; margin-top: -52px; padding: 6px 9px; pointer-events: none }
 
 .undo button {
   display: grid;

@@ -7,7 +7,9 @@ import ./night { Night }
 
 with test_tabs
 
-fn warning() -> Text { css("[role=alert]", showing: "saved") }
+fn warning() -> Text {
+  css("[role=alert]", text: "Your latest progress isn't saved.")
+}
 
 fn says_unsaved(tab: BrowserTab) -> Bool { tab.is_visible(warning()) }
 
@@ -45,7 +47,7 @@ test "a finish that isn't saved comes with a warning, whatever was dismissed" {
   tab = unsaved_on_a_phone()
   dismiss_all(tab)
   pair_the_rest_of_tea_37(tab)
-  expect says_unsaved(tab)
+  expect says_unsaved(tab) and tab.has_text(css(".finale"), "isn't saved")
   for target in [css(".finale"), warning()] { expect_in_view(tab, target, 667) }
 }
 
@@ -81,7 +83,6 @@ fn play(tab: BrowserTab, step: Step, edit rng: random.Rng) {
     :pair => {
       matches = [("PLANET", "PAINTER", "PANT"), ("CHARIOT", "CLARINET", "CART")]
       (first, second, word) = matches[if dancing(tab).has("PLANET") { 1 } else { 0 }]
-      tab.press("escape")
       introduce(tab, first, second, word)
     }
     :press_card => if lines > 0 {
@@ -132,6 +133,7 @@ test "a tab shows what a reload would, or else says that it isn't saved" {
     (saved_mark, _) = look_in_book(reloaded)
     for tab in tabs {
       dismiss_all(tab)
+      tab.press("escape")  // The form stands in for the ending while anyone is picked.
       expect progress(tab) == progress(reloaded) or says_unsaved(tab)
       (mark, book_says_unsaved) = look_in_book(tab)
       expect mark == saved_mark or book_says_unsaved
