@@ -18,6 +18,7 @@ It's written in Stet, whose pages are experimental, and needs Node 22.15 or late
 - There are 100 nights each of 4, 6, 8 and 12 guests. Progress is saved in the browser, and a night's address brings a friend the same guests.
 - The plain address, and each occasion, opens at the night last visited. A night counts as visited when you make a move on it, or reach it or leave it by one of the page's controls. Opening a link and doing nothing leaves your place where it was.
 - On a phone of 375 by 667, a fresh night opens with every name and the word field in view. The empty ballroom gives up its room to them, and takes it back for the first dance.
+- In a high-contrast theme, light or dark, a picked guest takes the theme's highlight, and lit letters are underlined. Letters that would be dimmed are thinner instead.
 - The closing explanation names together the guests who share the same word.
 
 ## Undo
@@ -115,6 +116,7 @@ The search that chooses guests isn't proved to end, or to find a good list. Each
 - That a double press leaves the page as a single one does, by mouse, finger, Enter and Space, when it pairs a couple or is on Undo or in the guest book. One on "Sit down" counts twice, so the couple may dance again.
 - Links to a night, and which night was last visited, which four shuffled walks compare with a plain model.
 - The layout from 320 to 1440 pixels wide, on the nights with the longest words and names, and that a fresh night is all in view on three sizes of phone, with and without a touch screen.
+- That in Chromium's light and dark forced colors, all through one night and in each dialog, every letter outside the ballroom's picture has a contrast of 4.5 to 1, and picks and lit letters stand out. That's test/contrast.mjs, which finds Chromium on PATH or by CHROME_PATH. No real contrast theme has been tried.
 
 With all 400 nights finished, the book opened in about 0.1 s in Chromium. That was timed by hand.
 

@@ -54,3 +54,11 @@ small { color: var(--haze); font-size: 0.75rem; line-height: 1.2; white-space: n
   .name { font-size: clamp(0.7rem, 3.5vw, 1.2rem); letter-spacing: 0.02em }
   small { font-size: clamp(0.6rem, 2.8vw, 0.75rem) }
 }
+
+/* In a contrast theme, the browser leaves a pressed button's colors to us. No letter is dimmed. */
+@media (forced-colors: active) {
+  .guest, .name span { transition: none }
+  .guest[aria-pressed="true"] { border-color: Highlight; outline-color: CanvasText; background: Highlight; color: HighlightText }
+  .guest[aria-pressed="true"] .card-text :is(.name span, small) { color: inherit }
+  .dancing:not(.carrier) .name span:not(.marked) { font-weight: 400; opacity: 1 }
+}

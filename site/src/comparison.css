@@ -12,3 +12,15 @@ text { font-family: var(--serif); text-anchor: middle }
 .tile.lit text { fill: var(--night) }
 
 .thread { fill: none; stroke: var(--gold); stroke-width: 2.5 }
+
+/* A contrast theme changes what's behind a picture, but not the picture's own colors. */
+@media (forced-colors: active) {
+  .tile rect, .tile text { transition: none }
+  .blank, .thread { stroke: CanvasText }
+  .invitation, .tile text, .tile.unshared text { fill: CanvasText }
+  .tile rect { fill: Canvas; stroke: CanvasText }
+  .tile.unshared rect { fill: Canvas; stroke: none }
+  .tile.unshared text { font-weight: 400 }
+  .tile.lit rect { fill: Highlight }
+  .tile.lit text { fill: HighlightText }
+}

@@ -74,3 +74,8 @@ h2 { grid-column: 2; margin: 0; color: var(--ink); font-size: 1.5rem; font-style
 
 .legend { display: flex; flex-wrap: wrap; justify-content: center; gap: 0 14px; padding: 0; font-size: 0.78rem; list-style: none }
 .legend li { display: flex; align-items: center; gap: 4px; margin: 0 }
+
+/* In a contrast theme, the browser leaves tonight's colors to us. */
+@media (forced-colors: active) {
+  .night[aria-current="true"] { outline-color: CanvasText; background: Highlight; color: HighlightText }
+}

@@ -12,3 +12,6 @@ nav :global([role="tab"]) { height: auto; padding-block: 4px }
   nav :global([role="tablist"]) { gap: 3.5vw }
   .occasion { font-size: clamp(0.75rem, 3.6vw, 1rem) }
 }
+
+/* In a contrast theme, the selected tab has colors of its own. */
+@media (forced-colors: active) { .occasion small { color: inherit } }
