@@ -155,3 +155,26 @@ test "Hint and the arrows count each press, even straight after a dance" {
   for _ in 0..2 { tab.press("enter") }
   expect tab.is_visible("Night 1")
 }
+
+test "a double press of Sit down counts once, and two presses a second apart count twice" {
+  set_time_limit(3m)
+  way = each(Way.mouse, Way.finger, Way.enter, Way.space)
+  gap = each(150ms, 1s)
+  tab = open_tab("/?night=tea-37")
+  introduce(tab, "COMPANION", "SUBMARINE", "MAIN")
+  wait(1s)
+  tab.focus(css(".card-line button"))
+  box = tab.bounding_box(css(".card-line button"))
+  for _ in 0..2 {
+    press_by(tab, way, box.x + box.width / 2.0, box.y + box.height / 2.0)
+    wait(gap)
+  }
+
+  if gap == 150ms {
+    expect dancing(tab).is_empty() and tab.is_visible("Dance again: COMPANION and SUBMARINE")
+    tab.click("Undo")
+    expect tab.is_visible("Took back sitting COMPANION and SUBMARINE down.")
+  }
+
+  expect dancing(tab) == ["COMPANION", "SUBMARINE"]
+}
