@@ -1,5 +1,7 @@
 import test_tabs { BrowserTab, css, open_blank_tab, open_tab, wait }
 import ./app { dancing, introduce, remark }
+import ./layout { fullest_save }
+import ./night { first_night }
 
 with test_tabs
 
@@ -177,4 +179,37 @@ test "a double press of Sit down counts once, and two presses a second apart cou
   }
 
   expect dancing(tab) == ["COMPANION", "SUBMARINE"]
+}
+
+// A line's button changes under the press, and moves too if the ending comes or goes.
+test "on any line of the card, a double press leaves the page as a single one does" {
+  set_time_limit(3m)
+  way = each(Way.mouse, Way.finger, Way.enter, Way.space)
+  floor = each("full", "one couple short", "emptied by a tab that wasn't heard")
+  button = css(".card-line:nth-child({each(1..=3)}) button")
+  full = fullest_save(first_night)
+  states = [1, 2].map(presses => {
+    tab = open_blank_tab(browser: "{presses} presses")
+    if way == :finger { tab.add_touch_screen() }
+    tab.resize(375, 667)
+    tab.store(:local, "reunion", full)
+    tab.visit("/")
+    match floor {
+      "full" => {}
+      "one couple short" => tab.click("Sit down: PLANET and PAINTER")
+      else => tab.store(:local, "reunion", full.replace("true", "false"), is_heard: false)
+    }
+
+    wait(1s)
+    tab.focus(button)
+    box = tab.bounding_box(button)
+    for _ in 0..presses {
+      press_by(tab, way, box.x + box.width / 2.0, box.y + box.height / 2.0)
+      wait(400ms)
+    }
+
+    state_of(tab)
+  })
+
+  expect states[0] == states[1]
 }
