@@ -12,7 +12,7 @@ It's written in Stet, whose pages are experimental, and needs Node 22.15 or late
 ## Playing
 
 - Pick any two guests, type their word, and press Enter. From its second letter, what you type lights up in every guest who carries it. A third pick replaces the second, and Escape clears both.
-- A press that pairs a couple counts once, whether it's on Dance, on "Dance again" or of a key. For 600 ms, the same key or a press within 20 pixels does nothing, whatever is there by then. Any other press ends that wait and works at once, and Hint and the arrows count each press.
+- A press that pairs a couple or sits them down counts once, whether it's on Dance, on a line of the dance card or of a key. For 600 ms, the same key or a press within 20 pixels does nothing, whatever is there by then. Any other press ends that wait and works at once, and Hint and the arrows count each press.
 - To change your mind, pair a dancer with someone new, and the old partner sits down. The dance card keeps each match that you've found.
 - Hint names a guest, then their partner, then the outline of their word, and then the word.
 - There are 100 nights each of 4, 6, 8 and 12 guests. Progress is saved in the browser, and a night's address brings a friend the same guests.
@@ -113,7 +113,7 @@ The search that chooses guests isn't proved to end, or to find a good list. Each
 - The guest book as it's drawn: its signs, spoken names and totals, its keys, that looking changes nothing, and that it and a copied result name no guest or word. Marks are compared with a plain model over generated games, from new saves and old, and at the end of the games in two tabs.
 - Undo on the page: each kind of move, what it says, the keyboard, other tabs, missed and damaged saves and full storage, and that it stays in view. Marks are compared with a plain model over generated games in which any move may be taken back.
 - That a damaged seal, count or night's number is noticed and makes no star.
-- That a double press leaves the page as a single one does, by mouse, finger, Enter and Space, when it pairs a couple or is on Undo or in the guest book. One on "Sit down" counts twice, so the couple may dance again.
+- That a double press leaves the page as a single one does, by mouse, finger, Enter and Space, when it pairs a couple or is on any line of the dance card, on Undo or in the guest book.
 - Links to a night, and which night was last visited, which four shuffled walks compare with a plain model.
 - The layout from 320 to 1440 pixels wide, on the nights with the longest words and names, and that a fresh night is all in view on three sizes of phone, with and without a touch screen.
 - That in Chromium's light and dark forced colors, all through one night and in each dialog, every letter outside the ballroom's picture has a contrast of 4.5 to 1, and picks and lit letters stand out. That's test/contrast.mjs, which finds Chromium on PATH or by CHROME_PATH. No real contrast theme has been tried.

@@ -172,6 +172,7 @@ pub fn sit_down(couple: Couple) {
   if @evening.is_dancing(couple) { @evening.part(couple.first) }
   write_move(:sit_down(couple), before)
   @answer = none
+  presses.ignore_repeats()
 }
 
 // Takes a further hint if there is one, and picks the guests that it names.

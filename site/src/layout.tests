@@ -101,6 +101,7 @@ test "Undo is in view from the masthead to the card, and so is what it took back
   tab.visit("/")
   for action in ["Sit down", "Dance again"] {
     tab.click("{action}: NEWSPAPER and ENTERTAINER")
+    wait(1s)
     for place in ["How to play", "Start this night over"] {
       tab.focus(place)
       expect_in_window(tab, ".undo button", width, height)

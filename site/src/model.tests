@@ -167,7 +167,7 @@ test "two tabs agree with a plain model of the game" {
         try_line(tab, edit model, Line { ..line, first: picked[0], second: picked[1] })
       }
       :press_card => if not model.card.is_empty() {
-        wait(1s)  // Straight after the same line's "Dance again", this would be a double press.
+        wait(1s)  // Straight after a press on the same line, this would be a double press.
         at = rng.below(model.card.size)
         tab.click(css(".card-line:nth-child({at + 1}) button"))
         if model.card[at].is_dancing {

@@ -81,6 +81,7 @@ fn ready_to_pair(way: Way, control: Str, is_last_couple: Bool, browser: Str) -> 
 
   tab.click("Dance")
   tab.click("Sit down: CHARIOT and CLARINET")
+  wait(1s)
   (tab, "Dance again: CHARIOT and CLARINET")
 }
 
