@@ -313,3 +313,18 @@ test "a night from before the book keeps its mark when its first move is taken b
   expect tab.is_visible("You reunited 3 couples, with no false leads and 2 hints.")
   expect mark_of(tab, "Tea dance", 2) == "finished with 2 hints" and not is_warned(tab)
 }
+
+test "a tab whose move wasn't saved has nothing to take back after another tab's Undo" {
+  (first, second) = (open_tab("/?night=tea-37"), open_tab("/?night=tea-37"))
+  introduce(first, "COMPANION", "SUBMARINE", "MAIN")
+  second.set_storage_full(true)
+  introduce(second, "TRAMPOLINE", "GRAMOPHONE", "RAMP")
+  second.set_storage_full(false)
+  first.click("Undo")
+  wait(10ms)
+  expect not second.is_visible("Undo")
+  for tab in [first, second] {
+    tab.reload()
+    expect card(tab).is_empty()
+  }
+}
