@@ -328,3 +328,49 @@ test "a tab whose move wasn't saved has nothing to take back after another tab's
     expect card(tab).is_empty()
   }
 }
+
+// Storage that's nearly full may have room for a save, but not for its stamp.
+type Notice = heard | missed | unstamped
+
+test "however another tab changes this night, Undo takes nothing back and erases nothing" {
+  set_time_limit(2m)
+  is_saved = each(false, true)
+  controls = each(
+    "Undo",
+    "Hint",
+    "Sit down: COMPANION and SUBMARINE",
+    "Start this night over,Start over",
+    "Sit down: COMPANION and SUBMARINE,Undo",
+  )
+
+  notice = each(Notice.heard, Notice.missed, Notice.unstamped)
+
+  // The other tab can't undo once it has seen this one's move, and only a stamp shows a change that
+  // has been changed back.
+  if (is_saved and controls == "Undo") or (notice == :unstamped and controls.ends_with(",Undo")) {
+    return
+  }
+
+  (tab, other) = (open_tab("/?night=tea-37"), open_tab("/?night=tea-37", browser: "other"))
+  introduce(other, "COMPANION", "SUBMARINE", "MAIN")
+  copy_saves(other, tab)
+  tab.set_storage_full(not is_saved)
+  introduce(tab, "TRAMPOLINE", "GRAMOPHONE", "RAMP")
+  tab.set_storage_full(false)
+  copy_saves(tab, other)
+  for control in controls.split(',') { other.click(control) }
+  if notice == :unstamped {
+    tab.store(:local, "reunion", other.stored(:local, "reunion"))
+  } else {
+    copy_saves(other, tab, is_heard: notice == :heard)
+  }
+
+  if notice == :missed {
+    tab.click("Undo")
+    expect news(tab) == "Nothing was taken back: another tab changed this night."
+  }
+
+  expect not tab.is_visible("Undo")
+  expect card(tab) == if is_saved { card(other) } else { ["MAIN", "RAMP"] }
+  expect tab.stored(:local, "reunion") == other.stored(:local, "reunion")
+}
