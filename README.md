@@ -27,7 +27,7 @@ It's written in Stet, whose pages are experimental, and needs Node 22.15 or late
 
 - **A move** is pairing a couple, "Dance again", "Sit down", a hint or starting over, if it changes the floor, the card or the hints. Anything else leaves the move before it to be taken back, including choosing tonight in the book. Pairing a dancing couple again with their names the other way round rewrites their line, so it's a move.
 - **A move and then Undo leave the dancers, their words, the card and the hints on show just as they were.** Nobody is picked, the field is empty, and the page says what was taken back. The result is saved, and the night still counts as visited. A double press does no more than a single one.
-- **Undo never takes back or erases another tab's move, and never changes another night.** There's nothing to take back after an undo, a reload or a change of night, or once another tab has changed this night, even if it then changed it back. Another tab's visit to this night, or play on others, doesn't matter.
+- **Undo never takes back or erases another tab's move, and never changes another night.** There's nothing to take back after an undo, a reload or a change of night, or once another tab has changed this night, by a move or by its own Undo, even if it then changed it back. That holds whether or not this tab's save has failed. Another tab's visit to this night, or play on others, doesn't matter.
 - **The guest book still remembers a hint or a first finish that's taken back,** since you've seen the hint or the answer. This is the one way in which the night isn't as if the move had never been made: the book's rules come first. So a hint that's pressed by mistake still costs the star, and counts again if it's given again. Hints that come back when starting over is undone aren't counted again.
 
 ## The guest book
@@ -55,7 +55,7 @@ It's written in Stet, whose pages are experimental, and needs Node 22.15 or late
 - **A night's hint count and first finish are sealed with a checksum,** along with which night it is. A part whose seal doesn't match can't be read, so a damaged number doesn't make a star or move one to another night. A part from before the book has no seal. It's held against its night's guests, and has no mark if none of it fits them.
 - **The page says when some saved progress couldn't be read,** until a later move has been saved. Changing the night counts as a move. That save first sets the damaged text aside in the browser, under "reunion.unread", then "reunion.unread.2" and so on. It isn't offered back.
 - **A match or a hint that can be read, but doesn't fit its night,** is dropped. The page gives the same warning, but only once that night is opened, and the text isn't set aside.
-- **Each move also leaves a random stamp beside the save,** under a key such as "reunion.stamp.tea-37". Undo uses it to notice another tab's move that the save doesn't show. It holds no progress, and the save's own layout is as it was.
+- **Each saved move or undo also leaves a random stamp beside the save,** under a key such as "reunion.stamp.tea-37". Undo uses it to notice another tab's move that the save doesn't show. It holds no progress, and the save's own layout is as it was.
 
 There are three limits, and the owner has accepted them all.
 

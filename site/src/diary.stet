@@ -140,6 +140,17 @@ pub fn Diary.can_take_back(self, receipt: Receipt) -> Bool {
   @entry_for(receipt.written.night) == receipt.written
 }
 
+// Whether two saves have the same card and hints for a night, as they do if it was only visited.
+pub fn saves_agree_on(night: Night, first: Text?, second: Text?) -> Bool {
+  first == second or play_in(first, night) == play_in(second, night)
+}
+
+fn play_in(save: Text?, night: Night) -> (List<Match>, List<Text>) {
+  diary = Diary.salvage(save else "") else Diary {}
+  entry = diary.entry_for(night) else return ([], [])
+  (entry.matches, entry.hinted)
+}
+
 // The book's part stays as the move left it. A hint or an ending can't be unseen, and `write` would
 // take the hints that come back after starting over for new ones.
 pub fn Diary.take_back(edit self, receipt: Receipt) {

@@ -1,7 +1,7 @@
 // The state of the game, and the things that a player can do to it.
 import router
 import storage
-import ./diary { Diary, Receipt }
+import ./diary { Diary, Receipt, saves_agree_on }
 import ./evening { Evening }
 import ./floor { Couple }
 import ./invitations { party_for }
@@ -36,6 +36,9 @@ pub live is_unsaved = @slot.has_failed
 // The slot doesn't report another tab's text if it can't read it.
 live other_tabs = storage.watch(save_key, on.outside_change: catch_up())
 var damaged_text = unreadable_text()
+
+// What the browser held when this tab last saved, or tried to.
+var text_left: Text? = none
 
 // After a failed save, the slot has what was salvaged and the moves since.
 live salvaged = if @slot.has_failed { none } else { Diary.salvage(try @damaged_text) }
@@ -199,7 +202,7 @@ pub fn undo() {
     return
   }
 
-  change_diary(it => it.take_back(receipt))
+  if change_diary(it => it.take_back(receipt)) { stamps.renew(@night) }
   read_diary()
   clear_choice()
   @answer = Remark { text: wording.tell_undo(move, @names), tone: :undo }
@@ -211,7 +214,14 @@ pub fn undo() {
 pub fn catch_up() {
   @slot.read_again()
   if unreadable_text() != @damaged_text { take_outside_change() }
-  if @last_move is some(last) and last.stamp != stamps.latest(@night) { @last_move = none }
+  if @last_move is some(last) and is_overtaken(last) { @last_move = none }
+}
+
+// Whether another tab has changed tonight in a way that the slot doesn't show. After a failed save
+// the slot shows nothing of theirs, and there may be no room for their stamp either.
+fn is_overtaken(last: LastMove) -> Bool {
+  last.stamp != stamps.latest(@night)
+    or (@slot.has_failed and not saves_agree_on(@night, @text_left, saved_text()))
 }
 
 fn take_outside_change() {
@@ -229,20 +239,22 @@ fn read_diary() {
 
 // A press that changed nothing isn't a move, so the one before it can still be taken back.
 fn write_move(take move: Move, take before: Evening) {
-  write_diary()
+  has_written = write_diary()
   if not @evening.differs_from(before) { return }
-  if not @slot.has_failed { stamps.renew(@night) }
+  if has_written { stamps.renew(@night) }
   receipt = @diary.receipt_for(@night, before)
   @last_move = LastMove { move, receipt, stamp: stamps.latest(@night) }
 }
 
-fn write_diary() {
+fn write_diary() -> ignorable Bool {
   (tonight, so_far) = (@night, @evening)
   change_diary(it => it.write(tonight, so_far))
 }
 
-fn change_diary(change: pure fn(edit Diary)) {
-  rescued = @salvaged
+// Returns whether the browser's save has changed. It hasn't if saving failed, or if this only
+// reversed a move that was never saved.
+fn change_diary(change: pure fn(edit Diary)) -> Bool {
+  (rescued, text_before) = (@salvaged, saved_text())
   @slot.change(it => {
     if rescued is some(nights) { it = nights }
     change(edit it)
@@ -250,10 +262,14 @@ fn change_diary(change: pure fn(edit Diary)) {
 
   @damaged_text = unreadable_text()
   if @warning == :seen and not @slot.has_failed { @warning = :off }
+  @text_left = saved_text()
+  @text_left != text_before
 }
 
+fn saved_text() -> Text? { Storage.get(:local, save_key) }
+
 fn unreadable_text() -> Text? {
-  if @slot.is_unreadable { Storage.get(:local, save_key) } else { none }
+  if @slot.is_unreadable { saved_text() } else { none }
 }
 
 // Only tonight's entry is held against its guests, since choosing every night's would take seconds.

@@ -1,7 +1,7 @@
-// Each move gives its night a new stamp, by which a tab can tell that another has moved since. The
-// diary doesn't always show that: moves that a tab missed may have left the night as it was, and a
-// tab whose save has failed stops reading it. The stamps are kept out of the diary because earlier
-// versions would take a new field for damage.
+// Each move or undo that's saved gives its night a new stamp, by which a tab can tell that another
+// has moved since. The diary doesn't always show that, since moves that a tab missed may have left
+// the night as it was. The stamps are kept out of the diary because earlier versions would take a
+// new field for damage.
 import ./night { Night }
 
 pub fn latest(night: Night) -> Text? { Storage.get(:local, key_for(night)) }

@@ -374,3 +374,26 @@ test "however another tab changes this night, Undo takes nothing back and erases
   expect card(tab) == if is_saved { card(other) } else { ["MAIN", "RAMP"] }
   expect tab.stored(:local, "reunion") == other.stored(:local, "reunion")
 }
+
+test "taking back a move that was never saved leaves another tab its own Undo" {
+  (first, second) = (open_tab("/?night=tea-37"), open_tab("/?night=tea-37"))
+  introduce(first, "COMPANION", "SUBMARINE", "MAIN")
+  second.set_storage_full(true)
+  introduce(second, "TRAMPOLINE", "GRAMOPHONE", "RAMP")
+  second.set_storage_full(false)
+  for tab in [second, first] { tab.click("Undo") }
+  expect news(first) == "Took back pairing COMPANION and SUBMARINE with MAIN."
+}
+
+// Its diary is then the one that it last saved, so it goes back to reading the other tab's.
+test "a tab that reverses its unsaved move by hand can't undo what another did meanwhile" {
+  (tab, other) = (open_tab("/?night=tea-37"), open_tab("/?night=tea-37"))
+  introduce(tab, "COMPANION", "SUBMARINE", "MAIN")
+  tab.set_storage_full(true)
+  tab.click("Sit down: COMPANION and SUBMARINE")
+  tab.set_storage_full(false)
+  introduce(other, "TRAMPOLINE", "GRAMOPHONE", "RAMP")
+  wait(1s)
+  tab.click("Dance again: COMPANION and SUBMARINE")
+  expect card(tab) == ["MAIN", "RAMP"] and not tab.is_visible("Undo") and other.is_visible("Undo")
+}
