@@ -397,3 +397,20 @@ test "a tab that reverses its unsaved move by hand can't undo what another did m
   tab.click("Dance again: COMPANION and SUBMARINE")
   expect card(tab) == ["MAIN", "RAMP"] and not tab.is_visible("Undo") and other.is_visible("Undo")
 }
+
+test "Undo says what it took back, though the move wasn't saved and another night has been" {
+  set_time_limit(2m)
+  (first, second) = (open_tab("/?night=tea-37"), open_tab("/?night=rehearsal-1"))
+  introduce(first, "COMPANION", "SUBMARINE", "MAIN")
+  first.set_storage_full(true)
+  introduce(first, "TRAMPOLINE", "GRAMOPHONE", "RAMP")
+  first.set_storage_full(false)
+  introduce(second, "PLANET", "PAINTER", "PANT")
+  first.click("Undo")
+  expect news(first) == "Took back pairing TRAMPOLINE and GRAMOPHONE with RAMP."
+  for _ in 0..2 {
+    expect card(first) == ["MAIN"] and dancing(first) == ["COMPANION", "SUBMARINE"]
+    expect card(second) == ["PANT"]
+    for tab in [first, second] { tab.reload() }
+  }
+}
