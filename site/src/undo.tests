@@ -414,3 +414,29 @@ test "Undo says what it took back, though the move wasn't saved and another nigh
     for tab in [first, second] { tab.reload() }
   }
 }
+
+test "whatever becomes of the save and of other nights, Undo says what it took back" {
+  set_time_limit(2m)
+  (controls, said) = each(
+    ("Sit down: PLANET and PAINTER", "Took back sitting PLANET and PAINTER down."),
+    ("Hint", "Took back a hint. The guest book remembers it."),
+    ("Start this night over,Start over", "Took back starting over."),
+  )
+
+  (is_full_for_move, is_full_for_undo) = each((true, true), (true, false), (false, true))
+  is_other_first = each(true, false)
+  (tab, other) = (open_tab("/?night=rehearsal-1"), open_tab("/?night=rehearsal-2"))
+  introduce(tab, "PLANET", "PAINTER", "PANT")
+  tab.set_storage_full(is_full_for_move)
+  for control in controls.split(',') { tab.click(control) }
+  for is_others_turn in [is_other_first, not is_other_first] {
+    tab.set_storage_full(is_full_for_undo and not is_others_turn)
+    if is_others_turn { other.click("Hint") } else { tab.click("Undo") }
+    wait(1s)
+  }
+
+  expect news(tab) == said and tab.is_focused(css(".undo-news"))
+  expect card(tab) == ["PANT"] and dancing(tab) == ["PAINTER", "PLANET"]
+  other.reload()
+  expect remark(other).starts_with("Only one guest")
+}

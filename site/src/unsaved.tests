@@ -90,7 +90,10 @@ fn play(tab: BrowserTab, step: Step, edit rng: random.Rng) {
     }
     :hint => if dancing(tab).size < 4 { tab.click("Hint") }
     :start_over => if lines > 0 { start_over(tab) }
-    :undo => if tab.is_visible("Undo") { tab.click("Undo") }
+    :undo => if tab.is_visible("Undo") {
+      tab.click("Undo")
+      expect tab.has_text(css(".undo-news"), "Took back")
+    }
     :step_out => for arrow in ["Next night", "Previous night"] { tab.click(arrow) }
     :change_tab | :fill_or_free => {}
   }
