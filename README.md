@@ -27,6 +27,7 @@ It's written in Stet, whose pages are experimental, and needs Node 22.15 or late
 
 - **A move** is pairing a couple, "Dance again", "Sit down", a hint or starting over, if it changes the floor, the card or the hints. Anything else leaves the move before it to be taken back, including choosing tonight in the book. Pairing a dancing couple again with their names the other way round rewrites their line, so it's a move.
 - **A move and then Undo leave the dancers, their words, the card and the hints on show just as they were.** Nobody is picked, the field is empty, and the page says what was taken back. The result is saved, and the night still counts as visited. A double press does no more than a single one.
+- **A press of Undo always says what it took back, or that it took nothing back.** Like anything else that the page says of a move, that stays up while other tabs play other nights.
 - **Undo never takes back or erases another tab's move, and never changes another night.** There's nothing to take back after an undo, a reload or a change of night, or once another tab has changed this night, by a move or by its own Undo, even if it then changed it back. That holds whether or not this tab's save has failed. Another tab's visit to this night, or play on others, doesn't matter.
 - **The guest book still remembers a hint or a first finish that's taken back,** since you've seen the hint or the answer. This is the one way in which the night isn't as if the move had never been made: the book's rules come first. So a hint that's pressed by mistake still costs the star, and counts again if it's given again. Hints that come back when starting over is undone aren't counted again.
 

@@ -54,7 +54,7 @@ pub live warns_of_damage = @warning != :off
 pub var chosen: List<Guest> = []
 pub var typed = ""
 
-// The answer to the player's last move. It lasts until their next.
+// The answer to the player's last move. It lasts until their next, or another tab's on this night.
 var answer: Remark? = none
 
 var last_move: LastMove? = none
@@ -231,8 +231,8 @@ fn take_outside_change() {
 }
 
 fn read_diary() {
-  @evening = @diary.evening_of(@night)
-  @answer = none
+  before = replace(edit @evening, @diary.evening_of(@night))
+  if @evening.differs_from(before) { @answer = none }
   if has_damage() { @warning = :unseen }
   if @last_move is some(last) and not @diary.can_take_back(last.receipt) { @last_move = none }
 }
