@@ -75,6 +75,11 @@ pub fn open_with(save: Str, address: Str) -> BrowserTab {
   tab
 }
 
+pub fn add_unreadable_night(tab: BrowserTab) {
+  save = tab.stored(:local, "reunion") else panic("nothing is saved")
+  tab.store(:local, "reunion", save.replace(`"entries":[`, `"entries":[null,`))
+}
+
 fn expect_as_left(tab: BrowserTab, sound: [Part]) {
   for part in sound {
     tab.visit("/?night={part.code}")

@@ -1,7 +1,7 @@
 import json
 import test_tabs { BrowserTab, css, open_blank_tab, open_tab, wait }
 import ./app { chosen, dancing, introduce, remark }
-import ./damage { is_warned, open_with }
+import ./damage { add_unreadable_night, is_warned, open_with }
 import ./diary { before_book }
 import ./finale { start_over, win_first_night }
 import ./guest_book { finished_diary, mark_of, nights_of }
@@ -393,6 +393,7 @@ test "a tab that reverses its unsaved move by hand can't undo what another did m
   tab.click("Sit down: COMPANION and SUBMARINE")
   tab.set_storage_full(false)
   introduce(other, "TRAMPOLINE", "GRAMOPHONE", "RAMP")
+  if each(false, true) { add_unreadable_night(tab) }
   wait(1s)
   tab.click("Dance again: COMPANION and SUBMARINE")
   expect card(tab) == ["MAIN", "RAMP"] and not tab.is_visible("Undo") and other.is_visible("Undo")
