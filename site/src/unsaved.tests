@@ -1,6 +1,7 @@
 import random
 import test_tabs { BrowserTab, css, open_blank_tab, open_tab, wait }
 import ./app { dancing, introduce }
+import ./damage { add_unreadable_night, is_warned }
 import ./finale { start_over }
 import ./layout { fullest_save }
 import ./night { Night }
@@ -142,6 +143,41 @@ test "a tab shows what a reload would, or else says that it isn't saved" {
       expect mark == saved_mark or book_says_unsaved
     }
   }
+}
+
+// Each of these ends the failure without saving anything, since the tab has nothing left to save.
+test "however a tab gets back to what it last saved, it then shows what a reload would" {
+  set_time_limit(2m)
+  (there, back) = each(
+    ("Sit down: PLANET and PAINTER", "Dance again: PLANET and PAINTER"),
+    ("Sit down: PLANET and PAINTER", "Undo"),
+    ("Start this night over,Start over", "PLANET,PAINTER,Dance"),
+  )
+
+  (is_same_night, is_damaged) = (each(true, false), each(true, false))
+  if is_same_night and back == "Undo" { return }  // There's then nothing to take back.
+  (tab, other) = (open_tab("/"), open_tab("/"))
+  introduce(tab, "PLANET", "PAINTER", "PANT")
+  tab.set_storage_full(true)
+  for control in there.split(',') { tab.click(control) }
+  tab.set_storage_full(false)
+  if is_same_night {
+    introduce(other, "CHARIOT", "CLARINET", "CART")
+  } else {
+    other.click("Next night")
+  }
+
+  if is_damaged { add_unreadable_night(tab) }
+  wait(1s)
+  for control in back.split(',') {
+    if control == "Dance" { tab.type("Childhood word", "PANT") }
+    tab.click(control)
+  }
+
+  reloaded = open_tab("/?night=rehearsal-1")
+  expect progress(tab) == progress(reloaded) and not says_unsaved(tab)
+  expect is_warned(tab) == is_warned(reloaded)
+  expect tab.is_visible("Undo") == (back != "Undo" and not is_same_night)
 }
 
 test "in any window, the warning is in view and clear of whichever control is in use" {
