@@ -86,6 +86,14 @@ task show_night_in_address {
   router.replace("?night={@night.code()}")
 }
 
+// A move that reverses all that wasn't saved ends the failure without a save. The slot then reports
+// another tab's diary, but not if it's damaged.
+task catch_up_after_failure {
+  run while not @is_unsaved
+
+  catch_up()
+}
+
 task note_warning_seen {
   run while @warning == :unseen
 
