@@ -13,11 +13,12 @@ It's written in Stet, whose pages are experimental, and needs Node 22.15 or late
 
 - Pick any two guests, type their word, and press Enter. From its second letter, what you type lights up in every guest who carries it. A third pick replaces the second, and Escape clears both.
 - A press that pairs a couple or sits them down counts once, whether it's on Dance, on a line of the dance card or of a key. For 600 ms, the same key or a press within 20 pixels does nothing, whatever is there by then. Any other press ends that wait and works at once, and Hint and the arrows count each press.
-- To change your mind, pair a dancer with someone new, and the old partner sits down. The dance card keeps each match that you've found.
+- To change your mind, pair a dancer with someone new, and the old partner sits down. The dance card keeps each match that you've found, and offers starting over once it has one.
 - Hint names a guest, then their partner, then the outline of their word, and then the word.
 - There are 100 nights each of 4, 6, 8 and 12 guests. Progress is saved in the browser, and a night's address brings a friend the same guests.
 - The plain address, and each occasion, opens at the night last visited. A night counts as visited when you make a move on it, or reach it or leave it by one of the page's controls. Opening a link and doing nothing leaves your place where it was.
 - On a phone of 375 by 667, a fresh night opens with every name and the word field in view. The empty ballroom gives up its room to them, and takes it back for the first dance.
+- In a short window or with large text, you may have to scroll, and Undo may lie over a guest until you do. The owner has accepted this limit.
 - In a high-contrast theme, light or dark, a picked guest takes the theme's highlight, and lit letters are underlined. Letters that would be dimmed are thinner instead.
 - The closing explanation names together the guests who share the same word.
 
@@ -50,19 +51,20 @@ It's written in Stet, whose pages are experimental, and needs Node 22.15 or late
 
 ## Saves
 
-- **The page never shows a move or a result that it failed to save without saying so.** "Your latest progress isn't saved." takes a strip at the top of the window, and is repeated at the ending and in the guest book. It can't be dismissed, and goes once the progress is saved, which each later move tries again. The page starts below the strip and scrolls under it, so it doesn't cover Undo, or the field, Dance or Hint while they're in use.
+- **The page never shows a move or a result that it failed to save without saying so.** "Your latest progress isn't saved." takes a strip at the top of the window, and is repeated at the ending and in the guest book. It can't be dismissed, and goes once the progress is saved, and each later move tries again. The page has the rest of the window, and scrolls out of sight below the strip as it would at the window's edge. Undo and the focused control stay clear of it.
 - **A sound save from any earlier version** opens with the same dancers, card and hints, and no warning. In one from before the book, a night with a full floor is finished, with the hints that were saved. Any other has never been finished, and its saved hints count.
-- **Damage to one night's part of the save costs only that night,** and only that night's mark. Every night whose part can be read opens as it was left. If two parts name the same night, one with a seal is kept, or else the one that suits its guests. Nothing is guessed from a save that can't be parsed as a whole, though a tab that's already open keeps what it had.
+- **Damage to one night's part of the save costs only that night,** and only that night's mark. Every night whose part can be read opens as it was left. If two parts name the same night, one with a seal is kept, or else the one that suits its guests. Nothing is guessed from a save that can't be parsed as a whole, though a tab that's already open keeps what it had, within the last limit below.
 - **A night's hint count and first finish are sealed with a checksum,** along with which night it is. A part whose seal doesn't match can't be read, so a damaged number doesn't make a star or move one to another night. A part from before the book has no seal. It's held against its night's guests, and has no mark if none of it fits them.
 - **The page says when some saved progress couldn't be read,** until a later move has been saved. Changing the night counts as a move. That save first sets the damaged text aside in the browser, under "reunion.unread", then "reunion.unread.2" and so on. It isn't offered back.
 - **A match or a hint that can be read, but doesn't fit its night,** is dropped. The page gives the same warning, but only once that night is opened, and the text isn't set aside.
 - **Each saved move or undo also leaves a random stamp beside the save,** under a key such as "reunion.stamp.tea-37". Undo uses it to notice another tab's move that the save doesn't show. It holds no progress, and the save's own layout is as it was.
 
-There are three limits, and the owner has accepted them all.
+There are four limits, and the owner has accepted them all.
 
 - All nights share one save, so of two moves in different tabs within about 20 milliseconds, one may be lost, even on different nights.
 - A tab whose save has failed may stay unsaved, as it does if another tab saves first. It goes on saying so. Other tabs don't know of its hints or finishes.
 - A version from before the book, such as a tab that's been open since then, takes the new save for a damaged one. Its next move sets that text aside and saves without the book's part, so the marks are then those of a save from before the book.
+- If the save can't be parsed as a whole and a newer tab moves first, an open tab may lose what it had.
 
 ## The rules, and how they're kept
 
@@ -112,7 +114,7 @@ The search that chooses guests isn't proved to end, or to find a good list. Each
 - The warning of a failed save. In six shuffled games in two tabs, with storage filling and freeing, each tab shows what a reload would or else warns. The warning stays in view, and clear of Undo and the focused control, in six sizes of window.
 - Damaged saves and their warning, with nine kinds of damage to each of three nights, and in tabs that are already open.
 - The guest book as it's drawn: its signs, spoken names and totals, its keys, that looking changes nothing, and that it and a copied result name no guest or word. Marks are compared with a plain model over generated games, from new saves and old, and at the end of the games in two tabs.
-- Undo on the page: each kind of move, what it says, the keyboard, other tabs, missed and damaged saves and full storage, and that it stays in view. Marks are compared with a plain model over generated games in which any move may be taken back.
+- Undo on the page: each kind of move, what it says, the keyboard, other tabs, missed and damaged saves and full storage, and that it stays in view. Each way in which another tab can change the night is tried with this tab's move saved and unsaved. Marks are compared with a plain model over generated games in which any move may be taken back.
 - That a damaged seal, count or night's number is noticed and makes no star.
 - That a double press leaves the page as a single one does, by mouse, finger, Enter and Space, when it pairs a couple or is on any line of the dance card, on Undo or in the guest book.
 - Links to a night, and which night was last visited, which four shuffled walks compare with a plain model.
@@ -129,7 +131,7 @@ The lists in site/src/words were written for this game, and aren't a published d
 
 **The 400 published nights keep their guests for good.** Guests are chosen from the lists by a seed, so changing a list can change who comes to any night. An edit that would change a night's guests, or give it a second pairing, is not to be made. The published guests are in site/src/golden/guest_lists.txt, and if the test "every night keeps its guests" fails, undo the edit and leave that file alone. The page reads it too, to mark an old save's nights without choosing all their guests again.
 
-So RASE, RETE and ORLE stay refused. Each would give some night a second pairing, as RASE would rehearsal-40.
+So RASE, RETE and ORLE stay refused. Each would give some night a second pairing, as RASE would rehearsal-40. The owner has also chosen to leave out PANTO, CATION and ARIL.
 
 ## The code
 
@@ -144,6 +146,7 @@ So RASE, RETE and ORLE stay refused. Each would give some night a second pairing
 | stamps | Noticing that another tab has made a move on a night |
 | presses | Dropping the rest of a double press |
 | copier | The clipboard, behind a port that tests can replace |
+| unsaved | The warning that progress isn't saved |
 | app, and the rest | The views, most with a style sheet of their own |
 
 The page uses Stet's look, icons, tabs, dialogs and toasts. It leaves out the combobox, since suggestions would give the words away; data_table, since the dance card is a short list with nothing to sort or filter, and the guest book is a grid of buttons with no columns; list_keys, since it moves along one axis and the book has two; extra/undo, since there's one step, no redo, and the book's part mustn't go back; a toast for Undo, since the button has to stay for as long as there's a move to take back; a toast or Stet's own notice for a failed save, since either can be dismissed, and lies over the form on a phone; shortcuts, since no key is a command of its own; and tooltips, since nothing needs more than a button's own title.
