@@ -51,7 +51,7 @@ It's written in Stet, whose pages are experimental, and needs Node 22.15 or late
 
 ## Saves
 
-- **The page never shows a move or a result that it failed to save without saying so.** "Your latest progress isn't saved." takes a strip at the top of the window, and is repeated at the ending and in the guest book. It can't be dismissed, and goes once the progress is saved, and each later move tries again. The page has the rest of the window, and scrolls out of sight below the strip as it would at the window's edge. Undo and the focused control stay clear of it.
+- **The page never shows a move or a result that it failed to save without saying so.** "Your latest progress isn't saved." takes a strip at the top of the window, and is repeated at the ending and in the guest book. It can't be dismissed. Each later move tries to save again, and the warning goes once the progress is saved. The page has the rest of the window, and scrolls out of sight below the strip as it would at the window's edge. Undo and the focused control stay clear of it.
 - **A sound save from any earlier version** opens with the same dancers, card and hints, and no warning. In one from before the book, a night with a full floor is finished, with the hints that were saved. Any other has never been finished, and its saved hints count.
 - **Damage to one night's part of the save costs only that night,** and only that night's mark. Every night whose part can be read opens as it was left. If two parts name the same night, one with a seal is kept, or else the one that suits its guests. Nothing is guessed from a save that can't be parsed as a whole, though a tab that's already open keeps what it had, within the last limit below.
 - **A night's hint count and first finish are sealed with a checksum,** along with which night it is. A part whose seal doesn't match can't be read, so a damaged number doesn't make a star or move one to another night. A part from before the book has no seal. It's held against its night's guests, and has no mark if none of it fits them.
@@ -114,7 +114,7 @@ The search that chooses guests isn't proved to end, or to find a good list. Each
 - The warning of a failed save. In six shuffled games in two tabs, with storage filling and freeing, each tab shows what a reload would or else warns. The warning stays in view, and clear of Undo and the focused control, in six sizes of window.
 - Damaged saves and their warning, with nine kinds of damage to each of three nights, and in tabs that are already open.
 - The guest book as it's drawn: its signs, spoken names and totals, its keys, that looking changes nothing, and that it and a copied result name no guest or word. Marks are compared with a plain model over generated games, from new saves and old, and at the end of the games in two tabs.
-- Undo on the page: each kind of move, what it says, the keyboard, other tabs, missed and damaged saves and full storage, and that it stays in view. Each way in which another tab can change the night is tried with this tab's move saved and unsaved. Marks are compared with a plain model over generated games in which any move may be taken back.
+- Undo on the page: each kind of move, what it says, the keyboard, other tabs, missed and damaged saves and full storage, and that it stays in view. Another tab's Undo, hint, "Sit down" and starting over are each tried with this tab's move saved and unsaved. Marks are compared with a plain model over generated games in which any move may be taken back.
 - That a damaged seal, count or night's number is noticed and makes no star.
 - That a double press leaves the page as a single one does, by mouse, finger, Enter and Space, when it pairs a couple or is on any line of the dance card, on Undo or in the guest book.
 - Links to a night, and which night was last visited, which four shuffled walks compare with a plain model.
