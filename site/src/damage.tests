@@ -203,3 +203,17 @@ test "a match or a hint that doesn't fit its night is reported when that night o
   tab.click("Hint")
   expect not is_warned(tab)
 }
+
+test "each damaged save is set aside under a key of its own" {
+  tab = open_blank_tab()
+  for save in ["first", "second"] {
+    tab.store(:local, "reunion", save)
+    if save == "first" { tab.visit("/?night=rehearsal-1") } else { tab.reload() }
+    expect is_warned(tab)
+    tab.click("Hint")
+    expect not is_warned(tab)
+  }
+
+  expect tab.stored(:local, "reunion.unread") == "first"
+  expect tab.stored(:local, "reunion.unread.2") == "second"
+}

@@ -34,3 +34,12 @@ test "a hint leads the way out of a dead end" {
   tab.click("Dance")
   expect tab.texts(css(".guest.dancing small")) == ["with CLARINET", "with CHARIOT"]
 }
+
+test "the outline of a longer word gives its own size" {
+  tab = open_tab("/?night=tea-39")
+  for _ in 0..3 { tab.click("Hint") }
+  expect remark(tab)
+    == "MONUMENT and MOUNTAIN remember a word of 5 letters that starts with M and ends with T."
+  tab.click("Hint")
+  expect remark(tab) == "MONUMENT and MOUNTAIN remember MOUNT."
+}

@@ -182,6 +182,23 @@ test "a double press of Sit down counts once, and two presses a second apart cou
   expect dancing(tab) == ["COMPANION", "SUBMARINE"]
 }
 
+test "a second press is dropped 15 pixels from the first, and counts 30 pixels from it" {
+  set_time_limit(2m)
+  (distance, dancers) = each((15.0, 0), (30.0, 2))
+  tab = open_tab("/?night=tea-37")
+  tab.resize(1280, 800)
+  introduce(tab, "COMPANION", "SUBMARINE", "MAIN")
+  wait(1s)
+  tab.focus("Sit down: COMPANION and SUBMARINE")
+  box = tab.bounding_box("Sit down: COMPANION and SUBMARINE")
+  (x, y) = (box.x + box.width / 2.0, box.y + box.height / 2.0)
+  press_by(tab, :mouse, x, y)
+  expect dancing(tab).is_empty()
+  wait(150ms)
+  press_by(tab, :mouse, x + distance, y)
+  expect dancing(tab).size == dancers
+}
+
 // A line's button changes under the press, and moves too if the ending comes or goes.
 test "on any line of the card, a double press leaves the page as a single one does" {
   set_time_limit(3m)

@@ -67,6 +67,28 @@ test "what isn't a move leaves the move before it to be taken back" {
   expect chosen(tab).is_empty() and tab.value("Childhood word") == ""
 }
 
+test "pairing a couple again with their names the other way round is a move" {
+  tab = open_tab("/?night=tea-37")
+  introduce(tab, "COMPANION", "SUBMARINE", "MAIN")
+  introduce(tab, "SUBMARINE", "COMPANION", "MAIN")
+  expect tab.texts(css(".card-line span")) == ["SUBMARINE and COMPANION"]
+  tab.click("Undo")
+  expect news(tab) == "Took back pairing SUBMARINE and COMPANION with MAIN."
+  expect tab.texts(css(".card-line span")) == ["COMPANION and SUBMARINE"]
+  expect dancing(tab) == ["COMPANION", "SUBMARINE"]
+}
+
+test "an undo that leads back to a dead end says both things" {
+  tab = open_tab("/?night=rehearsal-1")
+  introduce(tab, "PLANET", "CLARINET", "LANE")
+  introduce(tab, "PLANET", "PAINTER", "PANT")
+  tab.click("Undo")
+  expect tab.texts(css(".remarks p")) == [
+    "Took back pairing PLANET and PAINTER with PANT.",
+    "No two guests who are still sitting share a word. Someone will have to cut in.",
+  ]
+}
+
 test "starting over, Sit down and Dance again can each be taken back" {
   tab = cut_in_on_tea_37()
   for (control, taken_back) in [

@@ -1,0 +1,27 @@
+import test_tabs { css, open_tab }
+import ./app { dancing, introduce }
+import ./damage { is_warned, open_with }
+import ./guest_book { mark_of }
+
+with test_tabs
+
+// Players' browsers hold seals like those in the next two tests. If either fails, their saves may
+// no longer open, so undo the change and leave these texts alone.
+test "a move is saved with the published layout and seal" {
+  tab = open_tab("/?night=tea-37")
+  tab.click("Hint")
+  expect tab.stored(:local, "reunion")
+    == `{"entries":[{"night":{"occasion":"tea","number":37},"matches":[],`
+      + `"hinted":["COMPANION"],"all_hints":1,"seal":705087176}]}`
+}
+
+test "a sealed first finish opens, and a later move saves it with the same seal" {
+  save = `{"entries":[{"night":{"occasion":"rehearsal","number":1},"matches":[],"hinted":[],`
+    + `"all_hints":1,"first_finish":1,"seal":156990867}]}`
+  tab = open_with(save, "/?night=rehearsal-1")
+  expect not is_warned(tab) and dancing(tab).is_empty() and tab.count(css(".guest")) == 4
+  expect mark_of(tab, "Rehearsal", 1) == "finished with 1 hint"
+  introduce(tab, "PLANET", "PAINTER", "PANT")
+  matches = `"matches":[{"first":"PLANET","second":"PAINTER","word":"PANT","is_dancing":true}]`
+  expect tab.stored(:local, "reunion") == save.replace(`"matches":[]`, matches)
+}
