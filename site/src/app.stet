@@ -4,6 +4,7 @@ import widgets/toasts
 import ./ballroom { Ballroom }
 import ./chairs { Chairs }
 import ./copier { BrowserCopier, Copier }
+import ./damage { DamageWarning }
 import ./dance_card { DanceCard }
 import ./diary { Diary }
 import ./evening { Evening }
@@ -44,11 +45,7 @@ view Hall() {
 
   <div class="hall" class.crowded={@half > 3} class.can-undo={game.can_undo} style.--rows={@half}>
     <Ballroom/>
-    if game.warns_of_damage {
-      <p class="alert warning damage" role="alert">
-        "Some saved progress couldn't be read, but you can play on."
-      </p>
-    }
+    <DamageWarning/>
     <Chairs class="left-wall" aria-label="Guests on the left" guests={game.seating[..@half]}/>
     <Chairs class="right-wall" aria-label="Guests on the right" guests={game.seating[@half..]}/>
     if game.is_won and game.chosen.is_empty() { <Finale/> } else { <Introduction/> }

@@ -1,7 +1,6 @@
 // The state of the game, and the things that a player can do to it.
 import router
-import storage
-import ./diary { Diary, Receipt, saves_agree_on }
+import ./diary { Receipt, saves_agree_on }
 import ./evening { Evening }
 import ./floor { Couple }
 import ./invitations { party_for }
@@ -9,46 +8,21 @@ import ./looks { Look, look_of }
 import ./night { Night, Occasion, first_night }
 import ./party { Guest, true_partner }
 import ./presses
+import ./save { browser_save, stored_text }
 import ./stamps
 import ./wording { Move }
 
 pub type Tone = plain | hint | glad | sorry | undo
 pub data Remark { text: Text, tone: Tone }
 
-// A warning is unseen until the move that found the damage is over, so only a later move ends it.
-type Warning = off | unseen | seen
-
 data LastMove { move: Move, receipt: Receipt, stamp: Text? }
 
-const save_key = "reunion"
-
-// The slot only reads a sound save, and sets any other aside before it saves over it.
-live slot = storage.slot(
-  save_key,
-  Diary {},
-  from_text: Diary.from_sound_text,
-  shows_notice: false,
-  on.outside_change: take_outside_change(),
-)
-
-pub live is_unsaved = @slot.has_failed
-
-// The slot doesn't report another tab's text if it can't read it.
-live other_tabs = storage.watch(save_key, on.outside_change: catch_up())
-var damaged_text = unreadable_text()
-
-// What the browser held when this tab last saved, or tried to.
-var text_left: Text? = none
-
-// After a failed save, the slot has what was salvaged and the moves since.
-live salvaged = if @slot.has_failed { none } else { Diary.salvage(try @damaged_text) }
-pub live diary = @salvaged else @slot.value
+live save = browser_save(on.outside_change: read_tonight(), on.caught_up: drop_overtaken_move())
+pub live diary = @save.diary
+pub live is_unsaved = @save.is_unsaved
 
 pub var night = Night.from_code(router.query("night") else "") else @diary.latest_night()
 pub var evening = @diary.evening_of(@night)
-
-var warning: Warning = if has_damage() { :seen } else { :off }
-pub live warns_of_damage = @warning != :off
 
 // The guests who are being introduced, of whom there are two at most.
 pub var chosen: List<Guest> = []
@@ -86,29 +60,17 @@ task show_night_in_address {
   router.replace("?night={@night.code()}")
 }
 
-// A move that reverses all that wasn't saved ends the failure without a save. The slot then reports
-// another tab's diary, but not if it's damaged.
-task catch_up_after_failure {
-  run while not @is_unsaved
-
-  catch_up()
-}
-
-task note_warning_seen {
-  run while @warning == :unseen
-
-  @warning = :seen
-}
+task check_first_night { @save.warn_of_any_damage(@night, @evening) }
 
 // The night that's left counts as visited too, since one that was opened by a link isn't saved yet.
 pub fn open(next: Night) {
   catch_up()
-  write_diary()
+  write_tonight()
   clear_choice()
   if next != @night { @last_move = none }
   @night = next
-  read_diary()
-  write_diary()
+  read_tonight()
+  write_tonight()
 }
 
 pub fn open_occasion(occasion: Occasion) {
@@ -210,18 +172,17 @@ pub fn undo() {
     return
   }
 
-  if change_diary(it => it.take_back(receipt)) { stamps.renew(@night) }
-  read_diary()
+  if @save.change(it => it.take_back(receipt)) { stamps.renew(@night) }
+  read_tonight()
   clear_choice()
   @answer = Remark { text: wording.tell_undo(move, @names), tone: :undo }
 }
 
-// A frozen tab may not be told of other tabs' saves. If there's a newer diary, this runs
-// `read_diary`. Call it before any change to the evening: saving would run `read_diary` too, and
-// that would take the change off the screen.
-pub fn catch_up() {
-  @slot.read_again()
-  if unreadable_text() != @damaged_text { take_outside_change() }
+// If there's a newer diary, this runs `read_tonight`. Call it before any change to the evening:
+// saving would run `read_tonight` too, and that would take the change off the screen.
+pub fn catch_up() { @save.catch_up() }
+
+fn drop_overtaken_move() {
   if @last_move is some(last) and is_overtaken(last) { @last_move = none }
 }
 
@@ -229,58 +190,26 @@ pub fn catch_up() {
 // the slot shows nothing of theirs, and there may be no room for their stamp either.
 fn is_overtaken(last: LastMove) -> Bool {
   last.stamp != stamps.latest(@night)
-    or (@slot.has_failed and not saves_agree_on(@night, @text_left, saved_text()))
+    or (@is_unsaved and not saves_agree_on(@night, @save.text_after_last_try, stored_text()))
 }
 
-fn take_outside_change() {
-  @damaged_text = unreadable_text()
-  @warning = :off
-  read_diary()
-}
-
-fn read_diary() {
+fn read_tonight() {
   before = replace(edit @evening, @diary.evening_of(@night))
   if @evening.differs_from(before) { @answer = none }
-  if has_damage() { @warning = :unseen }
+  @save.warn_of_any_damage(@night, @evening)
   if @last_move is some(last) and not @diary.can_take_back(last.receipt) { @last_move = none }
 }
 
 // A press that changed nothing isn't a move, so the one before it can still be taken back.
 fn write_move(take move: Move, take before: Evening) {
-  has_written = write_diary()
+  has_written = write_tonight()
   if not @evening.differs_from(before) { return }
   if has_written { stamps.renew(@night) }
   receipt = @diary.receipt_for(@night, before)
   @last_move = LastMove { move, receipt, stamp: stamps.latest(@night) }
 }
 
-fn write_diary() -> ignorable Bool {
+fn write_tonight() -> ignorable Bool {
   (tonight, so_far) = (@night, @evening)
-  change_diary(it => it.write(tonight, so_far))
-}
-
-// Returns whether the browser's save has changed. It hasn't if saving failed, or if this only
-// reversed a move that was never saved.
-fn change_diary(change: pure fn(edit Diary)) -> Bool {
-  (rescued, text_before) = (@salvaged, saved_text())
-  @slot.change(it => {
-    if rescued is some(nights) { it = nights }
-    change(edit it)
-  })
-
-  @damaged_text = unreadable_text()
-  if @warning == :seen and not @slot.has_failed { @warning = :off }
-  @text_left = saved_text()
-  @text_left != text_before
-}
-
-fn saved_text() -> Text? { Storage.get(:local, save_key) }
-
-fn unreadable_text() -> Text? {
-  if @slot.is_unreadable { saved_text() } else { none }
-}
-
-// Only tonight's entry is held against its guests, since choosing every night's would take seconds.
-fn has_damage() -> Bool {
-  @damaged_text is not none or @diary.has_more_than(@night, @evening)
+  @save.change(it => it.write(tonight, so_far))
 }

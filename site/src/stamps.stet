@@ -3,6 +3,7 @@
 // the night as it was. The stamps are kept out of the diary because earlier versions would take a
 // new field for damage.
 import ./night { Night }
+import ./save { save_key }
 
 pub fn latest(night: Night) -> Text? { Storage.get(:local, key_for(night)) }
 
@@ -12,4 +13,4 @@ pub fn renew(night: Night) {
 }
 
 // It starts with the diary's key, so a tab that watches that hears of this too.
-fn key_for(night: Night) -> Text { "reunion.stamp.{night.code()}" }
+fn key_for(night: Night) -> Text { "{save_key}.stamp.{night.code()}" }
