@@ -84,11 +84,9 @@ pub fn open_next_unfinished() {
 }
 
 pub fn start_over() {
-  catch_up()
+  tonight = @night
+  play(:start_over, it => it = Evening(party_for(tonight)))
   clear_choice()
-  before = copy @evening
-  @evening = Evening(party_for(@night))
-  write_move(:start_over, before)
 }
 
 // A third guest takes the second one's place, so that one guest can be tried against each in turn.
@@ -124,36 +122,26 @@ pub fn introduce() -> Bool {
 
 // Returns false, and tells the player why, if the couple's word won't do.
 pub fn start_dance(couple: Couple) -> Bool {
-  catch_up()
-  announcement = wording.announce(couple, @floor)
-  before = copy @evening
-  @evening.pair(couple) catch refusal {
+  before = play(:dance(couple), it => it.pair(couple)) catch refusal {
     @answer = Remark { text: wording.explain_refusal(refusal, couple.word, @names), tone: :sorry }
     return false
   }
 
-  write_move(:dance(couple), before)
   clear_choice()
-  @answer = Remark { text: announcement, tone: :glad }
+  @answer = Remark { text: wording.announce(couple, before.floor), tone: :glad }
   presses.ignore_repeats()
   true
 }
 
 pub fn sit_down(couple: Couple) {
-  catch_up()
-  before = copy @evening
-  if @evening.is_dancing(couple) { @evening.part(couple.first) }
-  write_move(:sit_down(couple), before)
+  play(:sit_down(couple), it => if it.is_dancing(couple) { it.part(couple.first) })
   @answer = none
   presses.ignore_repeats()
 }
 
 // Takes a further hint if there is one, and picks the guests that it names.
 pub fn ask_for_hint() {
-  catch_up()
-  before = copy @evening
-  @evening.take_hint()
-  write_move(:hint, before)
+  play(:hint, it => it.take_hint())
   given = @evening.current_hint() else return
   clear_choice()
   @chosen.push(given.guest)
@@ -178,8 +166,24 @@ pub fn undo() {
   @answer = Remark { text: wording.tell_undo(move, @names), tone: :undo }
 }
 
-// If there's a newer diary, this runs `read_tonight`. Call it before any change to the evening:
-// saving would run `read_tonight` too, and that would take the change off the screen.
+// Every move is made here, on the evening as other tabs have left it. Returns the evening as it was
+// just before the move. If `change` fails, nothing is saved.
+fn play<E>(take move: Move, change: pure fn(edit Evening) fails E) -> ignorable Evening fails E {
+  catch_up()
+  before = copy @evening
+  change(edit @evening)
+  has_written = write_tonight()
+
+  // A press that changed nothing isn't a move, so the one before it can still be taken back.
+  if @evening.differs_from(before) {
+    if has_written { stamps.renew(@night) }
+    receipt = @diary.receipt_for(@night, before)
+    @last_move = LastMove { move, receipt, stamp: stamps.latest(@night) }
+  }
+
+  before
+}
+
 pub fn catch_up() { @save.catch_up() }
 
 fn drop_overtaken_move() {
@@ -198,15 +202,6 @@ fn read_tonight() {
   if @evening.differs_from(before) { @answer = none }
   @save.warn_of_any_damage(@night, @evening)
   if @last_move is some(last) and not @diary.can_take_back(last.receipt) { @last_move = none }
-}
-
-// A press that changed nothing isn't a move, so the one before it can still be taken back.
-fn write_move(take move: Move, take before: Evening) {
-  has_written = write_tonight()
-  if not @evening.differs_from(before) { return }
-  if has_written { stamps.renew(@night) }
-  receipt = @diary.receipt_for(@night, before)
-  @last_move = LastMove { move, receipt, stamp: stamps.latest(@night) }
 }
 
 fn write_tonight() -> ignorable Bool {
