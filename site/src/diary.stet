@@ -140,14 +140,9 @@ pub fn Diary.can_take_back(self, receipt: Receipt) -> Bool {
   @entry_for(receipt.written.night) == receipt.written
 }
 
-// Whether two saves have the same card and hints for a night, as they do if it was only visited.
-pub fn saves_agree_on(night: Night, first: Text?, second: Text?) -> Bool {
-  first == second or play_in(first, night) == play_in(second, night)
-}
-
-fn play_in(save: Text?, night: Night) -> (List<Match>, List<Text>) {
-  diary = Diary.salvage(save else "") else Diary {}
-  entry = diary.entry_for(night) else return ([], [])
+// A night's card and hints, without the book's part.
+pub fn Diary.play_on(self, night: Night) -> (List<Match>, List<Text>) {
+  entry = @entry_for(night) else return ([], [])
   (entry.matches, entry.hinted)
 }
 

@@ -1,23 +1,22 @@
-// The state of the game, and the things that a player can do to it.
+// The night on show, and the things that a player can do to it.
 import router
-import ./diary { Receipt, saves_agree_on }
 import ./evening { Evening }
 import ./floor { Couple }
 import ./invitations { party_for }
+import ./last_move { undoable_move }
 import ./looks { Look, look_of }
 import ./night { Night, Occasion, first_night }
 import ./party { Guest, true_partner }
 import ./presses
-import ./save { browser_save, stored_text }
-import ./stamps
+import ./save { browser_save }
 import ./wording { Move }
 
 pub type Tone = plain | hint | glad | sorry | undo
 pub data Remark { text: Text, tone: Tone }
 
-data LastMove { move: Move, receipt: Receipt, stamp: Text? }
+live save =
+  browser_save(on.outside_change: read_tonight(), on.caught_up: @last_move.forget_if_stale(@night))
 
-live save = browser_save(on.outside_change: read_tonight(), on.caught_up: drop_overtaken_move())
 pub live diary = @save.diary
 pub live is_unsaved = @save.is_unsaved
 
@@ -31,8 +30,8 @@ pub var typed = ""
 // The answer to the player's last move. It lasts until their next, or another tab's on this night.
 var answer: Remark? = none
 
-var last_move: LastMove? = none
-pub live can_undo = @last_move is not none
+live last_move = undoable_move(@save)
+pub live can_undo = @last_move.exists
 
 pub live floor = @evening.floor
 pub live names = @floor.party.names
@@ -60,14 +59,13 @@ task show_night_in_address {
   router.replace("?night={@night.code()}")
 }
 
-task check_first_night { @save.warn_of_any_damage(@night, @evening) }
+task look_for_damage_at_start { @save.warn_of_any_damage(@night, @evening) }
 
 // The night that's left counts as visited too, since one that was opened by a link isn't saved yet.
 pub fn open(next: Night) {
   catch_up()
   write_tonight()
   clear_choice()
-  if next != @night { @last_move = none }
   @night = next
   read_tonight()
   write_tonight()
@@ -151,7 +149,7 @@ pub fn ask_for_hint() {
 pub fn undo() {
   catch_up()
   presses.ignore_repeats()
-  LastMove { move, receipt, stamp: _ } = @last_move.take() else {
+  move = @last_move.take_back() else {
     @answer = Remark {
       text: "Nothing was taken back: another tab changed this night.",
       tone: :undo,
@@ -160,7 +158,6 @@ pub fn undo() {
     return
   }
 
-  if @save.change(it => it.take_back(receipt)) { stamps.renew(@night) }
   read_tonight()
   clear_choice()
   @answer = Remark { text: wording.tell_undo(move, @names), tone: :undo }
@@ -172,38 +169,24 @@ fn play<E>(take move: Move, change: pure fn(edit Evening) fails E) -> ignorable 
   catch_up()
   before = copy @evening
   change(edit @evening)
-  has_written = write_tonight()
+  is_stored = write_tonight()
 
   // A press that changed nothing isn't a move, so the one before it can still be taken back.
-  if @evening.differs_from(before) {
-    if has_written { stamps.renew(@night) }
-    receipt = @diary.receipt_for(@night, before)
-    @last_move = LastMove { move, receipt, stamp: stamps.latest(@night) }
-  }
-
+  if @evening.differs_from(before) { @last_move.remember(move, @night, before, is_stored) }
   before
 }
 
+// Takes in whatever other tabs have saved, which may replace the evening.
 pub fn catch_up() { @save.catch_up() }
-
-fn drop_overtaken_move() {
-  if @last_move is some(last) and is_overtaken(last) { @last_move = none }
-}
-
-// Whether another tab has changed tonight in a way that the slot doesn't show. After a failed save
-// the slot shows nothing of theirs, and there may be no room for their stamp either.
-fn is_overtaken(last: LastMove) -> Bool {
-  last.stamp != stamps.latest(@night)
-    or (@is_unsaved and not saves_agree_on(@night, @save.text_after_last_try, stored_text()))
-}
 
 fn read_tonight() {
   before = replace(edit @evening, @diary.evening_of(@night))
   if @evening.differs_from(before) { @answer = none }
   @save.warn_of_any_damage(@night, @evening)
-  if @last_move is some(last) and not @diary.can_take_back(last.receipt) { @last_move = none }
+  @last_move.forget_if_stale(@night)
 }
 
+// Returns whether the browser's save has changed.
 fn write_tonight() -> ignorable Bool {
   (tonight, so_far) = (@night, @evening)
   @save.change(it => it.write(tonight, so_far))
