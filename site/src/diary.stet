@@ -2,7 +2,7 @@
 // are saved by name. The parts in diary/ have everything that's read or worked out from it.
 import crc
 import json { Json }
-import ./dictionary { min_word_size }
+import ./dictionary { Dictionary, min_word_size }
 import ./evening { Evening }
 import ./floor { Couple }
 import ./invitations { names_for, party_for }
@@ -34,6 +34,7 @@ data Entry {
 pub Entry is Json
 
 // The night is sealed in too, so that a damaged number can't hand its star to another night.
+// Players' saves hold these seals, so what goes into one can never change.
 fn seal_for(night: Night, all_hints: Size, first_finish: Size?) -> u32 {
   finish = if first_finish is some(hints) { "{hints}" } else { "never" }
   crc.crc32(0, "{night.code()} {all_hints} {finish}")

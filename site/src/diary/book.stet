@@ -47,5 +47,9 @@ pub fn Diary.next_unfinished(self, night: Night) -> Night? {
 }
 
 spec fn steps_to(from: Night, to: Night) -> Int {
-  if to.number > from.number { to.number - from.number } else { to.number + 100 - from.number }
+  if to.number > from.number {
+    to.number - from.number
+  } else {
+    to.number + nights_per_occasion - from.number
+  }
 }

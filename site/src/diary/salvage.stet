@@ -42,7 +42,8 @@ fn Diary.of(entries: [Entry]) -> Diary {
 
   var diary = Diary {}
   for entry in entries {
-    if diary.entry_for(entry.night) is some(rival) and rival.fit() >= entry.fit() { continue }
+    rival = diary.entry_for(entry.night)
+    if rival is some(kept) and kept.credibility() >= entry.credibility() { continue }
     diary.entries.retain(other => other.night != entry.night)
     diary.entries.push(entry)
   }
@@ -50,10 +51,23 @@ fn Diary.of(entries: [Entry]) -> Diary {
   diary
 }
 
-// Whether the entry is sealed, whether the rules accept all of it, and how much of it they accept.
-fn Entry.fit(self) -> (Bool, Bool, Int) {
+// How far an entry can be believed to be its night's. Each field outweighs those below it.
+data Credibility {
+  is_sealed: Bool,
+
+  // These are about its matches and hints, when they're played again with the night's guests.
+  is_all_accepted: Bool,
+  accepted_count: Int,
+}
+
+Credibility is Ordered
+
+fn Entry.credibility(self) -> Credibility {
   alone = Diary { entries: [self] }
   evening = alone.evening_of(@night)
-  is_accepted = not alone.has_more_than(@night, evening)
-  (@seal is not none, is_accepted, evening.card.size + evening.hints.size)
+  Credibility {
+    is_sealed: @seal is not none,
+    is_all_accepted: not alone.has_more_than(@night, evening),
+    accepted_count: evening.card.size + evening.hints.size,
+  }
 }
