@@ -1,19 +1,8 @@
-import test_tabs { BrowserTab, css, open_blank_tab, open_tab }
+import test_tabs { css, open_blank_tab, open_tab }
+import ./helpers/moves { introduce }
+import ./helpers/screen { chosen, dancing, remark }
 
 with test_tabs
-
-pub fn introduce(tab: BrowserTab, first: Str, second: Str, word: Str) {
-  tab.click(first)
-  tab.click(second)
-  tab.type("Childhood word", word)
-  tab.click("Dance")
-}
-
-pub fn remark(tab: BrowserTab) -> Text { tab.texts(css(".remark")).join("") }
-
-pub fn chosen(tab: BrowserTab) -> List<Text> { tab.texts(css(".guest[aria-pressed=true] .name")) }
-
-pub fn dancing(tab: BrowserTab) -> List<Text> { tab.texts(css(".guest.dancing .name")) }
 
 test "the guests sit in alphabetical order, which doesn't give the answer away" {
   tab = open_tab("/")

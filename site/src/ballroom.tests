@@ -1,5 +1,5 @@
 import test_tabs { css, open_tab }
-import ./app { introduce }
+import ./helpers/moves { introduce }
 
 with test_tabs
 

@@ -1,11 +1,9 @@
 import test_tabs { BrowserTab, css, open_blank_tab, open_tab }
-import ./app { dancing, introduce, remark }
+import ./helpers/moves { introduce }
+import ./helpers/saves { open_with }
+import ./helpers/screen { dancing, is_warned, remark }
 
 with test_tabs
-
-pub fn is_warned(tab: BrowserTab) -> Bool {
-  tab.is_visible("Some saved progress couldn't be read, but you can play on.")
-}
 
 test "one damaged night doesn't wipe out another, and the page says that it couldn't be read" {
   tab = open_tab("/?night=rehearsal-1")
@@ -66,18 +64,6 @@ fn save_of(texts: [Text]) -> Text { `{"entries":[` + texts.join(",") + "]}" }
 
 fn shown(tab: BrowserTab) -> Text {
   "{dancing(tab).join(" ")}; {tab.texts(css(".card-line b")).join(" ")}; {remark(tab)}"
-}
-
-pub fn open_with(save: Str, address: Str) -> BrowserTab {
-  tab = open_blank_tab()
-  tab.store(:local, "reunion", save)
-  tab.visit(address)
-  tab
-}
-
-pub fn add_unreadable_night(tab: BrowserTab) {
-  save = tab.stored(:local, "reunion") else panic("nothing is saved")
-  tab.store(:local, "reunion", save.replace(`"entries":[`, `"entries":[null,`))
 }
 
 fn expect_as_left(tab: BrowserTab, sound: [Part]) {

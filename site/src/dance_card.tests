@@ -1,5 +1,6 @@
 import test_tabs { css, open_tab }
-import ./app { dancing, introduce }
+import ./helpers/moves { introduce }
+import ./helpers/screen { dancing }
 
 with test_tabs
 

@@ -1,6 +1,7 @@
 import test_tabs { css, open_tab, role, wait }
-import ./app { dancing, introduce, remark }
-import ./damage { is_warned }
+import ./helpers/moves { introduce }
+import ./helpers/saves { published_save }
+import ./helpers/screen { dancing, is_warned, remark }
 
 type Seat = Size where it < 6
 type Move = pair(Seat, Seat) | part(Seat) | hint
@@ -42,26 +43,6 @@ test "a forged entry can't break a rule" {
   expect evening.floor.couples().map(couple => copy couple.word) == ["PANT"]
   expect evening.card.size == 2 and evening.hints.is_empty()
 }
-
-// The diary as a version from before the guest book would have kept it.
-pub fn before_book(diary: Diary) -> Diary {
-  Diary {
-    entries: diary.entries.map(entry => Entry {
-      ..entry,
-      all_hints: 0,
-      first_finish: none,
-      seal: none,
-    }),
-  }
-}
-
-// This is what the first release left in a player's browser.
-const published_save = [
-  `{"entries":[{"night":{"occasion":"ball","number":13},"matches":[`,
-  `{"first":"MEMORABLE","second":"MARMALADE","word":"RALE","is_dancing":true},`,
-  `{"first":"OBSTACLE","second":"PORTABLE","word":"TALE","is_dancing":false}],`,
-  `"hinted":["NEWSPAPER","NEWSPAPER"]}]}`,
-].join("")
 
 test "a save from the first release still opens" with test_tabs {
   tab = open_tab("/")

@@ -1,33 +1,10 @@
 import json
-import test_tabs { BrowserTab, css, open_tab, wait }
-import ./app { dancing, introduce, remark }
-import ./copier { Copier }
-import ./damage { open_with }
-import ./guest_book { finished_diary, mark_of, nights_of }
+import test_tabs { css, open_tab, wait }
+import ./helpers/moves { ball_13_couples, follow_hints, introduce, start_over, win_first_night }
+import ./helpers/saves { finished_diary, nights_of, open_with }
+import ./helpers/screen { dancing, mark_of }
 
 with test_tabs
-
-pub fn win_first_night(tab: BrowserTab) {
-  introduce(tab, "PLANET", "PAINTER", "pant")
-  introduce(tab, "CLARINET", "CHARIOT", "cart")
-}
-
-pub const ball_13_couples: List<(Text, Text, Text)> = [
-  ("NEWSPAPER", "ENTERTAINER", "NEAR"),
-  ("BRANDYWINE", "NIGHTINGALE", "NINE"),
-  ("OBSTACLE", "PORTABLE", "TALE"),
-  ("PERFORMER", "SEMAPHORE", "PORE"),
-  ("MEMORABLE", "MARMALADE", "MALE"),
-  ("MARIONETTE", "MOUNTAIN", "MAIN"),
-]
-
-// Takes all four hints for one couple, and types the word that the last gives away.
-pub fn follow_hints(tab: BrowserTab) {
-  for _ in 0..4 { tab.click("Hint") }
-  told = remark(tab)
-  tab.type("Childhood word", (told.cut_last(' ').1 else "").replace(".", ""))
-  tab.click("Dance")
-}
 
 fn expect_result(text: Str, result: Str, code: Str) {
   [first, link] = text.lines() else panic("{text} isn't two lines")
@@ -138,11 +115,6 @@ test "the summary is of the present attempt, and the result is of the first fini
     expect_result(tab.copied() else "", "Rehearsal 2: finished with 5 hints", "rehearsal-2")
     start_over(tab)
   }
-}
-
-pub fn start_over(tab: BrowserTab) {
-  tab.click("Start this night over")
-  tab.click("Start over")
 }
 
 test "the next night is the next that's never been finished, though the arrow steps by one" {

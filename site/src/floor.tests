@@ -1,12 +1,12 @@
 import ./dictionary { Dictionary }
 
-pub const plank = 0
-pub const planet = 1
-pub const painter = 2
-pub const pains = 3
+const plank = 0
+const planet = 1
+const painter = 2
+const pains = 3
 
 // Each guest suits the next, so pairing the middle two leaves the other two stranded.
-pub fn small_party() -> Party {
+fn small_party() -> Party {
   dictionary = Dictionary(["PLAN", "PANT", "PANE", "PAIN", "PAN"])
   Party.of(dictionary, ["PLANK", "PLANET", "PAINTER", "PAINS"]) else panic("it should unravel")
 }

@@ -1,54 +1,13 @@
 import json
 import test_tabs { BrowserTab, css, open_blank_tab, open_tab, wait }
-import ./app { chosen, dancing, introduce, remark }
-import ./damage { is_warned, open_with }
-import ./diary { Diary, before_book }
-import ./evening { Evening }
-import ./finale { start_over, win_first_night }
-import ./floor { Couple }
-import ./hints { hinted_word }
-import ./invitations { party_for }
-import ./presses { Way, press_by, state_of }
+import ./helpers/moves { introduce, start_over, win_first_night }
+import ./helpers/pressing { Way, press_by, state_of }
+import ./helpers/saves { before_book, finished_diary, nights_of, open_with }
+import ./helpers/screen { chosen, dancing, is_warned, mark_of, remark, turn_to }
 
 with test_tabs
 
-fn turn_to(tab: BrowserTab, occasion: Str) { tab.click(css("dialog [role=tab]", text: occasion)) }
-
 fn tally(tab: BrowserTab) -> Text { tab.texts(css(".tally")).join("") }
-
-// What a screen reader says of a night, after its name.
-pub fn mark_of(tab: BrowserTab, occasion: Str, number: Int) -> Text {
-  tab.press_in("Guest book", "enter")
-  turn_to(tab, occasion)
-  label = tab.name_of(css("#night-{number}"))
-  tab.press("escape")
-  label.strip_prefix("{occasion} {number}: ") else panic("{label} is another night")
-}
-
-// A diary in which the nights are finished, each with up to four hints. Every fifth has none.
-pub fn finished_diary(nights: [Night]) -> Diary {
-  var diary = Diary {}
-  for night in nights {
-    var evening = Evening(party_for(night))
-    for _ in 0..night.number % 5 { evening.take_hint() }
-    for guest in 0..night.occasion.guest_count by 2 {
-      first = Size(guest)
-      evening.pair(Couple {
-        first,
-        second: first + 1,
-        word: hinted_word(evening.floor.party, first),
-      })
-    }
-
-    diary.write(night, evening)
-  }
-
-  diary
-}
-
-pub fn nights_of(occasion: Occasion) -> List<Night> {
-  List.filled_by(100, i => Night { occasion, number: i + 1 })
-}
 
 test "with no save every night is unplayed, and just looking changes nothing" {
   tab = open_tab("/?night=tea-37")

@@ -1,5 +1,5 @@
 import test_tabs { css, open_tab }
-import ./app { chosen }
+import ./helpers/screen { chosen }
 
 test "the rules open and close, and leave the player's picks alone" with test_tabs {
   tab = open_tab("/")

@@ -1,5 +1,6 @@
 import test_tabs { css, open_tab }
-import ./app { chosen, introduce, remark }
+import ./helpers/moves { introduce }
+import ./helpers/screen { chosen, remark }
 
 with test_tabs
 

@@ -1,17 +1,6 @@
 import test_tabs { css, open_tab }
+import ./helpers/reference { count_pairings, is_inside, published_guests, published_night_count }
 import ./hints { hinted_word }
-import ./night { nights_per_occasion }
-import ./party { count_pairings }
-
-// This looks for each letter in what's left of the name, and shares no code with letters.stet.
-pub fn is_inside(word: Str, name: Str) -> Bool {
-  var from = 0
-  for letter in word.bytes {
-    from += (name.bytes[from..].find(letter) else return false) + 1
-  }
-
-  true
-}
 
 fn matches(names: [Text], words: [Text]) -> List<List<Bool>> {
   inside = names.map(name => words.filter(word => is_inside(word, name)))
@@ -41,19 +30,6 @@ test "every night has one pairing, which everyday words reach, and has false lea
   expect lists.size == nights_per_occasion
 }
 
-// Each line has a night's code, and then its guests as they were first published.
-const guest_lists: Str = embed "golden/guest_lists.txt"
-
-pub fn published_guests(night: Night) -> List<Text> {
-  for line in guest_lists.lines() {
-    if line.strip_prefix("{night.code()} ") is some(names) {
-      return names.words().list().map(name => Text(name))
-    }
-  }
-
-  panic("{night.code()} isn't in golden/guest_lists.txt")
-}
-
 // Links and saved games name a night by its number. If this fails, they now lead to other guests,
 // so undo the change and leave the golden file alone (see "The words" in README.md).
 test "every night keeps its guests" {
@@ -69,7 +45,7 @@ test "every night keeps its guests" {
   }
 
   expect changed == []
-  expect guest_lists.lines().size == Occasion.all.size * nights_per_occasion
+  expect published_night_count() == Occasion.all.size * nights_per_occasion
 }
 
 // The other tests run as native code. This one asks the JavaScript that a player's browser runs.

@@ -1,14 +1,9 @@
-import json
 import test_tabs { BrowserTab, css, open_blank_tab, open_tab, wait }
-import ./app { dancing, introduce }
-import ./diary { Diary }
-import ./evening { Evening }
-import ./finale { ball_13_couples, follow_hints }
-import ./floor { Couple }
-import ./invitations { is_inside, party_for, published_guests }
+import ./helpers/moves { ball_13_couples, follow_hints, introduce }
+import ./helpers/reference { all_couples, published_guests }
+import ./helpers/saves { fullest_save }
+import ./helpers/screen { dancing }
 import ./night { Night, Occasion, nights_per_occasion }
-import ./party { true_partner }
-import ./word_lists { known_words }
 
 with test_tabs
 
@@ -148,21 +143,6 @@ test "a long word isn't printed over the names on the dance card" {
   expect not tab.overflows_horizontally(css(".card-line b"))
 }
 
-// Every couple who could dance, each with their longest word.
-fn all_couples(names: [Text]) -> List<Couple> {
-  var couples = List<Couple>()
-  for second, name in names {
-    words = known_words.filter(word => is_inside(word, name))
-    for first in 0..second {
-      shared = words.filter(word => is_inside(word, names[first]))
-      word = shared.max_by(word => word.size) else continue
-      couples.push(Couple { first, second, word })
-    }
-  }
-
-  couples
-}
-
 // The size of the longest word, name, or word beside a name, that a night can put on the card.
 fn longest_on_card(night: Night, part: Str) -> Int? {
   names = published_guests(night)
@@ -176,20 +156,6 @@ fn longest_on_card(night: Night, part: Str) -> Int? {
       }
     })
     .max()
-}
-
-// A save in which the night is won, and every false lead is on the card too.
-pub fn fullest_save(night: Night) -> Text {
-  party = party_for(night)
-  couples = all_couples(party.names)
-  var evening = Evening(party)
-  for couple in couples.sorted_by(couple => couple.second == true_partner(couple.first)) {
-    evening.pair(couple)
-  }
-
-  var diary = Diary {}
-  diary.write(night, evening)
-  json.encode(diary)
 }
 
 test "on the nights with the longest words and names, nothing spills out of its place" {

@@ -1,8 +1,9 @@
 import json
-import ./diary { Diary, before_book }
+import ./diary { Diary }
 import ./floor { Couple }
+import ./helpers/saves { before_book }
 import ./invitations { party_for }
-import ./night { Night, first_night }
+import ./night { first_night }
 
 type Move = first_couple | second_couple | false_lead | sit_down | hint | start_over | reload
 

@@ -2,10 +2,9 @@
 // model is written from README.md, and calls none of the rules' code.
 import random
 import test_tabs { BrowserTab, css, open_tab, wait }
-import ./app { introduce }
-import ./damage { is_warned }
-import ./guest_book { mark_of }
-import ./invitations { is_inside, published_guests }
+import ./helpers/moves { introduce }
+import ./helpers/reference { is_inside, published_guests }
+import ./helpers/screen { is_warned, mark_of }
 import ./night { Night, NightNumber }
 import ./word_lists { known_words }
 

@@ -1,16 +1,4 @@
-// Counts the pairings that include everyone by trying them all. It shares no code with the party's
-// own check.
-pub fn count_pairings(guests: [Int], are_matched: [List<Bool>]) -> Int {
-  first = guests.first() else return 1
-  var total = 0
-  for partner in guests[1..] {
-    if are_matched[first][partner] {
-      total += count_pairings(guests[1..].filter(guest => guest != partner), are_matched)
-    }
-  }
-
-  total
-}
+import ./helpers/reference { count_pairings }
 
 fn party_of(take words: List<Text>, take names: List<Text>) -> Party? {
   Party.of(Dictionary(words), names)

@@ -1,20 +1,11 @@
 import test_tabs { BrowserTab, css, open_blank_tab, open_tab, wait }
-import ./app { dancing, introduce, remark }
-import ./layout { fullest_save }
+import ./helpers/moves { introduce, prepare }
+import ./helpers/pressing { Way, click_in_place, press_by, state_of }
+import ./helpers/saves { fullest_save }
+import ./helpers/screen { dancing, remark }
 import ./night { first_night }
 
 with test_tabs
-
-fn prepare(tab: BrowserTab, first: Str, second: Str, word: Str) {
-  tab.click(first)
-  tab.click(second)
-  tab.type("Childhood word", word)
-}
-
-fn click_in_place(tab: BrowserTab) {
-  tab.pointer_down()
-  tab.pointer_up()
-}
 
 test "pressing Dance or Enter twice doesn't spoil the dance" {
   tab = open_tab("/?night=rehearsal-1")
@@ -50,25 +41,6 @@ test "Dance with nobody picked asks for two guests" {
   expect remark(tab) == "Pick two guests first."
 }
 
-pub type Way = mouse | finger | enter | space
-
-// Presses a point of the window, whatever is there, or else a key, wherever the focus is.
-pub fn press_by(tab: BrowserTab, way: Way, x: F64, y: F64) {
-  page = css(if tab.count(css("dialog")) == 0 { "html" } else { "dialog" })
-  corner = tab.bounding_box(page)
-  match way {
-    :mouse => {
-      tab.point_at(page, x - corner.x, y - corner.y)
-      click_in_place(tab)
-    }
-    :finger => {
-      tab.finger_down(page, x - corner.x, y - corner.y)
-      tab.finger_up()
-    }
-    :enter | :space => tab.press(way.name)
-  }
-}
-
 // Opens a tab in which one press of the control that's returned will pair CHARIOT and CLARINET.
 fn ready_to_pair(way: Way, control: Str, is_last_couple: Bool, browser: Str) -> (BrowserTab, Text) {
   tab = open_blank_tab(browser: browser)
@@ -83,13 +55,6 @@ fn ready_to_pair(way: Way, control: Str, is_last_couple: Bool, browser: Str) -> 
   tab.click("Sit down: CHARIOT and CLARINET")
   wait(1s)
   (tab, "Dance again: CHARIOT and CLARINET")
-}
-
-// All that a player could notice: what's shown, the focus, the scrolling and what's saved.
-pub fn state_of(tab: BrowserTab) -> (Text, Text, F64, Text?, Text?) {
-  focused = if tab.count(css(":focus")) == 0 { "" } else { tab.name_of(css(":focus")) }
-  scrolled = tab.bounding_box(css("html")).y
-  (tab.screen(), focused, scrolled, tab.stored(:local, "reunion"), tab.copied())
 }
 
 test "however a couple is paired, a double press leaves the page as a single one does" {

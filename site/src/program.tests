@@ -1,7 +1,8 @@
 import random
 import test_tabs { css, open_tab, wait }
-import ./app { chosen, dancing, introduce }
-import ./night { Night, Occasion, first_night }
+import ./helpers/moves { introduce }
+import ./helpers/screen { chosen, dancing }
+import ./night { Night, first_night }
 
 with test_tabs
 

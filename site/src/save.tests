@@ -1,7 +1,7 @@
 import test_tabs { css, open_tab }
-import ./app { dancing, introduce }
-import ./damage { is_warned, open_with }
-import ./guest_book { mark_of }
+import ./helpers/moves { introduce }
+import ./helpers/saves { open_with }
+import ./helpers/screen { dancing, is_warned, mark_of }
 
 with test_tabs
 

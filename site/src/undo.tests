@@ -1,18 +1,14 @@
 import json
 import test_tabs { BrowserTab, css, open_blank_tab, open_tab, wait }
-import ./app { chosen, dancing, introduce, remark }
-import ./damage { add_unreadable_night, is_warned, open_with }
-import ./diary { before_book }
-import ./finale { start_over, win_first_night }
-import ./guest_book { finished_diary, mark_of, nights_of }
+import ./helpers/moves { introduce, start_over, win_first_night }
+import ./helpers/pressing { Way, press_by, state_of }
+import ./helpers/saves {
+  add_unreadable_night, before_book, copy_saves, finished_diary, nights_of, open_with,
+}
+import ./helpers/screen { card, chosen, dancing, is_warned, mark_of, news, remark }
 import ./night { Occasion }
-import ./presses { Way, press_by, state_of }
 
 with test_tabs
-
-fn card(tab: BrowserTab) -> List<Text> { tab.texts(css(".card-line b")) }
-
-fn news(tab: BrowserTab) -> Text { tab.texts(css(".undo-news")).join("") }
 
 fn cut_in_on_tea_37() -> BrowserTab {
   tab = open_tab("/?night=tea-37")
@@ -208,13 +204,6 @@ test "a double press of Undo leaves the page as a single one does" {
   })
 
   expect states[0] == states[1]
-}
-
-// The tab finds all that another browser has saved, as if a second tab of its own had saved it.
-fn copy_saves(from: BrowserTab, to: BrowserTab, is_heard: Bool = true) {
-  for key in ["reunion", "reunion.stamp.tea-37"] {
-    to.store(:local, key, from.stored(:local, key), is_heard: is_heard)
-  }
 }
 
 test "another tab's play on another night doesn't matter, and isn't erased" {

@@ -1,9 +1,8 @@
 import random
 import test_tabs { BrowserTab, css, open_blank_tab, open_tab, wait }
-import ./app { dancing, introduce }
-import ./damage { add_unreadable_night, is_warned }
-import ./finale { start_over }
-import ./layout { fullest_save }
+import ./helpers/moves { introduce, start_over }
+import ./helpers/saves { add_unreadable_night, fullest_save }
+import ./helpers/screen { dancing, is_warned }
 import ./night { Night }
 
 with test_tabs

@@ -1,0 +1,43 @@
+// What a player does on the page.
+import test_tabs { BrowserTab }
+import ./screen { remark }
+
+pub fn prepare(tab: BrowserTab, first: Str, second: Str, word: Str) {
+  tab.click(first)
+  tab.click(second)
+  tab.type("Childhood word", word)
+}
+
+pub fn introduce(tab: BrowserTab, first: Str, second: Str, word: Str) {
+  tab.click(first)
+  tab.click(second)
+  tab.type("Childhood word", word)
+  tab.click("Dance")
+}
+
+pub fn win_first_night(tab: BrowserTab) {
+  introduce(tab, "PLANET", "PAINTER", "pant")
+  introduce(tab, "CLARINET", "CHARIOT", "cart")
+}
+
+pub const ball_13_couples: List<(Text, Text, Text)> = [
+  ("NEWSPAPER", "ENTERTAINER", "NEAR"),
+  ("BRANDYWINE", "NIGHTINGALE", "NINE"),
+  ("OBSTACLE", "PORTABLE", "TALE"),
+  ("PERFORMER", "SEMAPHORE", "PORE"),
+  ("MEMORABLE", "MARMALADE", "MALE"),
+  ("MARIONETTE", "MOUNTAIN", "MAIN"),
+]
+
+// Takes all four hints for one couple, and types the word that the last gives away.
+pub fn follow_hints(tab: BrowserTab) {
+  for _ in 0..4 { tab.click("Hint") }
+  told = remark(tab)
+  tab.type("Childhood word", (told.cut_last(' ').1 else "").replace(".", ""))
+  tab.click("Dance")
+}
+
+pub fn start_over(tab: BrowserTab) {
+  tab.click("Start this night over")
+  tab.click("Start over")
+}
