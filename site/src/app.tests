@@ -1,6 +1,6 @@
 import test_tabs { css, open_blank_tab, open_tab }
-import ./helpers/moves { introduce }
-import ./helpers/screen { chosen, dancing, remark }
+import ./helpers/moves { introduce, prepare, start_over }
+import ./helpers/screen { card, chosen, dancing, remark }
 
 with test_tabs
 
@@ -43,7 +43,7 @@ test "a refused word doesn't break up the couples who are dancing" {
   for _ in 0..2 {
     expect tab.texts(css(".guest.dancing small"))
       == ["with CLARINET", "with CHARIOT", "with PLANET", "with PAINTER"]
-    expect tab.texts(css(".card-line b")) == ["PANT", "CART"]
+    expect card(tab) == ["PANT", "CART"]
     tab.reload()
   }
 }
@@ -67,8 +67,7 @@ test "an uncommon word is accepted, however the night was opened" {
     }
     "start over" => {
       introduce(tab, "OBSTACLE", "PORTABLE", "tale")
-      tab.click("Start this night over")
-      tab.click("Start over")
+      start_over(tab)
     }
     else => {}
   }
@@ -102,9 +101,7 @@ test "a third pick replaces the second, and a pick can be taken back" {
 
 test "Escape clears both picks and the word, wherever the focus is" {
   tab = open_tab("/")
-  tab.click("PLANET")
-  tab.click("PAINTER")
-  tab.type("Childhood word", "pan")
+  prepare(tab, "PLANET", "PAINTER", "pan")
   if each(true, false) { tab.click(css("h1")) }
   tab.press("escape")
   expect chosen(tab).is_empty() and tab.value("Childhood word") == ""

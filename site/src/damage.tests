@@ -1,7 +1,7 @@
-import test_tabs { BrowserTab, css, open_blank_tab, open_tab }
-import ./helpers/moves { introduce }
-import ./helpers/saves { open_with }
-import ./helpers/screen { dancing, is_warned, remark }
+import test_tabs { BrowserTab, open_blank_tab, open_tab }
+import ./helpers/moves { introduce, open_occasion }
+import ./helpers/saves { open_with, put_save, save_in, set_aside_in }
+import ./helpers/screen { card, dancing, remark, says_damaged }
 
 with test_tabs
 
@@ -10,27 +10,27 @@ test "one damaged night doesn't wipe out another, and the page says that it coul
   introduce(tab, "PLANET", "PAINTER", "PANT")
   tab.visit("/?night=ball-13")
   introduce(tab, "MEMORABLE", "MARMALADE", "MALE")
-  damaged = (tab.stored(:local, "reunion") else "").replace("13", "130")
-  tab.store(:local, "reunion", damaged)
+  damaged = (save_in(tab) else "").replace("13", "130")
+  put_save(tab, damaged)
   tab.visit("/?night=rehearsal-1")
-  expect dancing(tab) == ["PAINTER", "PLANET"] and is_warned(tab)
+  expect dancing(tab) == ["PAINTER", "PLANET"] and says_damaged(tab)
   tab.click("Hint")
   tab.reload()
-  expect dancing(tab) == ["PAINTER", "PLANET"] and not is_warned(tab)
+  expect dancing(tab) == ["PAINTER", "PLANET"] and not says_damaged(tab)
   tab.visit("/?night=ball-13")
-  expect dancing(tab).is_empty() and tab.count(css(".card-line")) == 0
-  expect tab.stored(:local, "reunion.unread") == damaged
+  expect dancing(tab).is_empty() and card(tab).is_empty()
+  expect set_aside_in(tab) == damaged
 }
 
 test "a save that isn't a diary is reported, and play goes on" {
   tab = open_tab("/")
-  expect not is_warned(tab)
-  tab.store(:local, "reunion", "not a diary")
+  expect not says_damaged(tab)
+  put_save(tab, "not a diary")
   tab.visit("/")
-  expect is_warned(tab) and tab.address() == "/?night=rehearsal-1" and dancing(tab).is_empty()
+  expect says_damaged(tab) and tab.address() == "/?night=rehearsal-1" and dancing(tab).is_empty()
   introduce(tab, "PLANET", "PAINTER", "PANT")
-  expect dancing(tab) == ["PAINTER", "PLANET"] and not is_warned(tab)
-  expect tab.stored(:local, "reunion.unread") == "not a diary"
+  expect dancing(tab) == ["PAINTER", "PLANET"] and not says_damaged(tab)
+  expect set_aside_in(tab) == "not a diary"
 }
 
 // A night's part of the save, as every release has written it, and how the page shows that night.
@@ -63,7 +63,7 @@ const parts: List<Part> = [
 fn save_of(texts: [Text]) -> Text { `{"entries":[` + texts.join(",") + "]}" }
 
 fn shown(tab: BrowserTab) -> Text {
-  "{dancing(tab).join(" ")}; {tab.texts(css(".card-line b")).join(" ")}; {remark(tab)}"
+  "{dancing(tab).join(" ")}; {card(tab).join(" ")}; {remark(tab)}"
 }
 
 fn expect_as_left(tab: BrowserTab, sound: [Part]) {
@@ -76,7 +76,7 @@ fn expect_as_left(tab: BrowserTab, sound: [Part]) {
 test "a sound save opens as it was left, with no warning" {
   part = parts[each(0..parts.size)]
   tab = open_with(save_of(parts.map(other => copy other.text)), "/?night={part.code}")
-  expect shown(tab) == part.shown and not is_warned(tab)
+  expect shown(tab) == part.shown and not says_damaged(tab)
 }
 
 type Harm =
@@ -114,14 +114,14 @@ test "whatever is wrong with one night's part, the others last, and the player i
   sound = parts.filter(part => part != parts[victim])
 
   tab = open_with(save_of(texts), "/")
-  expect is_warned(tab)
+  expect says_damaged(tab)
   expect_as_left(tab, sound)
   tab.visit("/?night=supper-1")
-  expect is_warned(tab)
+  expect says_damaged(tab)
   tab.click("Hint")
-  expect not is_warned(tab) and tab.stored(:local, "reunion.unread") == save_of(texts)
+  expect not says_damaged(tab) and set_aside_in(tab) == save_of(texts)
   expect_as_left(tab, sound)
-  expect not is_warned(tab)
+  expect not says_damaged(tab)
 }
 
 fn damaged_save() -> Text { save_of(parts.map(part => part.text.replace("13", "130"))) }
@@ -129,36 +129,36 @@ fn damaged_save() -> Text { save_of(parts.map(part => part.text.replace("13", "1
 test "a tab that's open when the save is damaged keeps the sound nights, and says so" {
   tab = open_tab("/?night=rehearsal-1")
   is_heard = each(true, false)
-  tab.store(:local, "reunion", damaged_save(), is_heard: is_heard)
+  put_save(tab, damaged_save(), is_heard: is_heard)
 
   // A tab that wasn't told finds the damage by making a move, so that move mustn't end the warning.
   if not is_heard {
     match each("hint", "arrow", "occasion") {
       "hint" => tab.click("Hint")
       "arrow" => tab.click("Next night")
-      else => tab.click(css("[role=tab]", showing: "Supper dance"))
+      else => open_occasion(tab, "Supper dance")
     }
   }
 
-  expect is_warned(tab)
+  expect says_damaged(tab)
   if tab.is_visible("PLANET") { expect dancing(tab) == ["PAINTER", "PLANET"] }
   tab.click("Hint")
-  expect not is_warned(tab) and tab.stored(:local, "reunion.unread") == damaged_save()
+  expect not says_damaged(tab) and set_aside_in(tab) == damaged_save()
   expect_as_left(tab, [parts[2]])
 }
 
 test "the warning stays until a move has really been saved" {
   tab = open_with(damaged_save(), "/?night=rehearsal-1")
   introduce(tab, "CHARIOT", "CLARINET", "cat")
-  expect is_warned(tab)
+  expect says_damaged(tab)
   tab.set_storage_full(true)
   tab.type("Childhood word", "cart")
   tab.press("enter")
   for step in ["Next night", "Previous night"] { tab.click(step) }
-  expect is_warned(tab) and dancing(tab).size == 4
+  expect says_damaged(tab) and dancing(tab).size == 4
   tab.set_storage_full(false)
   tab.click("Sit down: PLANET and PAINTER")
-  expect not is_warned(tab) and tab.stored(:local, "reunion.unread") == damaged_save()
+  expect not says_damaged(tab) and set_aside_in(tab) == damaged_save()
   tab.reload()
   expect dancing(tab) == ["CHARIOT", "CLARINET"]
   expect_as_left(tab, [parts[2]])
@@ -167,16 +167,16 @@ test "the warning stays until a move has really been saved" {
 test "a move in either of two tabs ends the warning in both" {
   first = open_with(damaged_save(), "/?night=rehearsal-1")
   second = open_tab("/?night=tea-1")
-  expect is_warned(first) and is_warned(second)
+  expect says_damaged(first) and says_damaged(second)
   second.click("Hint")
-  expect shown(first) == parts[0].shown and not is_warned(first) and not is_warned(second)
+  expect shown(first) == parts[0].shown and not says_damaged(first) and not says_damaged(second)
 }
 
 test "nothing is guessed from a save that can't be parsed" {
   save = save_of(parts.map(part => copy part.text))
   tab = open_with(each(save[..save.size - 1], save.replace("entries", "entrees"), "[]", ""), "/")
-  expect is_warned(tab) and tab.address() == "/?night=rehearsal-1"
-  expect tab.count(css(".card-line")) == 0
+  expect says_damaged(tab) and tab.address() == "/?night=rehearsal-1"
+  expect card(tab).is_empty()
 }
 
 test "a match or a hint that doesn't fit its night is reported when that night opens" {
@@ -185,19 +185,19 @@ test "a match or a hint that doesn't fit its night is reported when that night o
   save = save_of(parts.map(part => part.text.replace(good, bad)))
   tab = open_with(save, if is_by_link { "/?night=ball-13" } else { "/?night=ball-12" })
   if not is_by_link { tab.click("Next night") }
-  expect is_warned(tab)
+  expect says_damaged(tab)
   tab.click("Hint")
-  expect not is_warned(tab)
+  expect not says_damaged(tab)
 }
 
 test "each damaged save is set aside under a key of its own" {
   tab = open_blank_tab()
   for save in ["first", "second"] {
-    tab.store(:local, "reunion", save)
+    put_save(tab, save)
     if save == "first" { tab.visit("/?night=rehearsal-1") } else { tab.reload() }
-    expect is_warned(tab)
+    expect says_damaged(tab)
     tab.click("Hint")
-    expect not is_warned(tab)
+    expect not says_damaged(tab)
   }
 
   expect tab.stored(:local, "reunion.unread") == "first"

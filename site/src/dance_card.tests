@@ -1,6 +1,6 @@
 import test_tabs { css, open_tab }
 import ./helpers/moves { introduce }
-import ./helpers/screen { dancing }
+import ./helpers/screen { card, dancing, names_on_card }
 
 with test_tabs
 
@@ -10,8 +10,8 @@ test "the card has a line for each couple, with their latest word" {
   introduce(tab, "PLANET", "CLARINET", "lane")
   introduce(tab, "PAINTER", "PLANET", "pane")
   introduce(tab, "CHARIOT", "CLARINET", "cat")
-  expect tab.texts(css(".card-line b")) == ["PANE", "LANE"]
-  expect tab.texts(css(".card-line span")) == ["PAINTER and PLANET", "PLANET and CLARINET"]
+  expect card(tab) == ["PANE", "LANE"]
+  expect names_on_card(tab) == ["PAINTER and PLANET", "PLANET and CLARINET"]
   expect tab.texts(css(".card-line button")) == ["Sit down", "Dance again"]
 }
 

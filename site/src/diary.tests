@@ -1,7 +1,7 @@
 import test_tabs { css, open_tab, role, wait }
-import ./helpers/moves { introduce }
-import ./helpers/saves { published_save }
-import ./helpers/screen { dancing, is_warned, remark }
+import ./helpers/moves { introduce, open_occasion, prepare, start_over }
+import ./helpers/saves { published_save, put_save, save_in }
+import ./helpers/screen { card, dancing, remark, says_damaged }
 
 type Seat = Size where it < 6
 type Move = pair(Seat, Seat) | part(Seat) | hint
@@ -46,22 +46,22 @@ test "a forged entry can't break a rule" {
 
 test "a save from the first release still opens" with test_tabs {
   tab = open_tab("/")
-  tab.store(:local, "reunion", published_save)
+  put_save(tab, published_save)
   tab.visit("/")
   expect tab.address() == "/?night=ball-13"
   expect dancing(tab) == ["MARMALADE", "MEMORABLE"]
-  expect tab.texts(css(".card-line b")) == ["RALE", "TALE"]
+  expect card(tab) == ["RALE", "TALE"]
   expect remark(tab) == "NEWSPAPER is waiting for ENTERTAINER."
-  expect not is_warned(tab)
+  expect not says_damaged(tab)
 }
 
 test "a saved match that no longer fits is dropped, and the rest are kept" with test_tabs {
   (good, stale) = each(("OBSTACLE", "OBELISK"), ("PORTABLE", "PLANET"), ("TALE", "OTAL"))
   tab = open_tab("/")
-  tab.store(:local, "reunion", published_save.replace(good, stale))
+  put_save(tab, published_save.replace(good, stale))
   tab.visit("/")
   expect dancing(tab) == ["MARMALADE", "MEMORABLE"]
-  expect tab.texts(css(".card-line b")) == ["RALE"]
+  expect card(tab) == ["RALE"]
 }
 
 test "a reload keeps the dancers, the card and the hint" with test_tabs {
@@ -70,7 +70,7 @@ test "a reload keeps the dancers, the card and the hint" with test_tabs {
   introduce(tab, "PLANET", "PAINTER", "pant")
   tab.reload()
   expect dancing(tab) == ["PAINTER", "PLANET"]
-  expect tab.texts(css(".card-line b")) == ["LANE", "PANT"]
+  expect card(tab) == ["LANE", "PANT"]
   tab.click("Hint")
   tab.reload()
   expect remark(tab) == "Only one guest in the hall shares a word with CHARIOT."
@@ -84,30 +84,28 @@ test "the page, and each occasion, opens at the night last visited" with test_ta
   tab.click("Next night")
   tab.visit("/")
   expect tab.is_visible("Night 7")
-  tab.click(css("[role=tab]", showing: "Rehearsal"))
+  open_occasion(tab, "Rehearsal")
   expect tab.is_visible("Night 1")
-  tab.click(css("[role=tab]", showing: "Tea dance"))
+  open_occasion(tab, "Tea dance")
   expect tab.is_visible("Night 7")
 }
 
 test "two tabs play one evening, and don't erase each other's nights" with test_tabs {
   (first, second, third) = (open_tab("/"), open_tab("/"), open_tab("/?night=tea-1"))
-  second.click("CLARINET")
-  second.click("PLANET")
-  second.type("Childhood word", "lane")
+  prepare(second, "CLARINET", "PLANET", "lane")
   introduce(first, "PLANET", "PAINTER", "pant")
   third.click("Hint")
   second.click("Dance")
   wait(1s)
   expect dancing(first) == ["CLARINET", "PLANET"]
-  expect first.texts(css(".card-line b")) == ["PANT", "LANE"]
+  expect card(first) == ["PANT", "LANE"]
   third.reload()
   expect remark(third).starts_with("Only one guest")
 }
 
 test "the game can be played when nothing can be read or saved" with test_tabs {
   tab = open_tab("/")
-  tab.store(:local, "reunion", "not a diary")
+  put_save(tab, "not a diary")
   tab.reload()
   tab.set_storage_full(true)
   introduce(tab, "PLANET", "PAINTER", "pant")
@@ -121,10 +119,9 @@ test "starting over asks first" with test_tabs {
   expect tab.has_text(css("dialog"), "The guest book remembers every hint, and your first finish.")
   tab.click("Cancel")
   expect dancing(tab).size == 2
-  tab.click("Start this night over")
-  tab.click("Start over")
+  start_over(tab)
   tab.reload()
-  expect dancing(tab).is_empty() and tab.count(css(".card-line")) == 0
+  expect dancing(tab).is_empty() and card(tab).is_empty()
 }
 
 test "starting over erases tonight's hints, and no other night" with test_tabs {
@@ -133,8 +130,7 @@ test "starting over erases tonight's hints, and no other night" with test_tabs {
   tab.visit("/?night=rehearsal-1")
   introduce(tab, "PLANET", "PAINTER", "pant")
   tab.click("Hint")
-  tab.click("Start this night over")
-  tab.click("Start over")
+  start_over(tab)
   tab.reload()
   expect remark(tab).starts_with("Pick two guests")
   tab.visit("/?night=ball-13")
@@ -160,13 +156,13 @@ test "a tab that missed another's moves doesn't erase them" with test_tabs {
   })
 
   if move == "sit down" { introduce(tab, "MEMORABLE", "MARMALADE", "rale") }
-  tab.store(:local, "reunion", published_save, is_heard: false)
+  put_save(tab, published_save, is_heard: false)
   match move {
     "pair" => introduce(tab, "OBSTACLE", "PORTABLE", "tale")
     "sit down" => tab.click("Sit down: MEMORABLE and MARMALADE")
     "hint" => tab.click("Hint")
     "next night" => tab.click("Next night")
-    else => tab.click(css("[role=tab]", showing: "Grand ball"))
+    else => open_occasion(tab, "Grand ball")
   }
 
   if move == "pair" {
@@ -174,7 +170,7 @@ test "a tab that missed another's moves doesn't erase them" with test_tabs {
   }
 
   for _ in 0..2 {
-    expect tab.texts(css(".card-line b")) == ["RALE", "TALE"]
+    expect card(tab) == ["RALE", "TALE"]
     expect dancing(tab).size == match move {
       "pair" => 4
       "sit down" => 0
@@ -188,7 +184,7 @@ test "a tab that missed another's moves doesn't erase them" with test_tabs {
 test "a stale button doesn't sit down a couple who have since cut in" with test_tabs {
   tab = open_tab("/?night=ball-13")
   introduce(tab, "MEMORABLE", "PORTABLE", "oral")
-  tab.store(:local, "reunion", published_save, is_heard: false)
+  put_save(tab, published_save, is_heard: false)
   tab.click("Sit down: MEMORABLE and PORTABLE")
   expect dancing(tab) == ["MARMALADE", "MEMORABLE"]
 }
@@ -196,15 +192,14 @@ test "a stale button doesn't sit down a couple who have since cut in" with test_
 test "starting over works in a tab that missed another's moves" with test_tabs {
   tab = open_tab("/?night=ball-13")
   introduce(tab, "MEMORABLE", "MARMALADE", "rale")
-  tab.store(:local, "reunion", published_save, is_heard: false)
-  tab.click("Start this night over")
-  tab.click("Start over")
-  expect dancing(tab).is_empty() and tab.count(css(".card-line")) == 0
+  put_save(tab, published_save, is_heard: false)
+  start_over(tab)
+  expect dancing(tab).is_empty() and card(tab).is_empty()
 
   // The next save mustn't bring the erased evening back.
   tab.click("Hint")
   tab.reload()
-  expect dancing(tab).is_empty() and tab.count(css(".card-line")) == 0
+  expect dancing(tab).is_empty() and card(tab).is_empty()
   expect remark(tab) == "Only one guest in the hall shares a word with NEWSPAPER."
 }
 
@@ -215,23 +210,18 @@ test "whatever is pressed in a tab that missed a save, it shows what it saved" w
   elsewhere = open_tab("/", browser: "elsewhere")
   introduce(elsewhere, "PLANET", "PAINTER", "pant")
   if is_won { introduce(elsewhere, "CHARIOT", "CLARINET", "cart") }
-  seen_save = elsewhere.stored(:local, "reunion")
+  seen_save = save_in(elsewhere)
   control_count = elsewhere.count(css("button, input, [tabindex]"))
   introduce(elsewhere, "PLANET", "CLARINET", "lane")
-  missed_save = elsewhere.stored(:local, "reunion")
+  missed_save = save_in(elsewhere)
 
   tab = open_tab("/")
   var erasures = 0
   for steps in 0..control_count {
-    tab.store(:local, "reunion", seen_save)
+    put_save(tab, seen_save)
     tab.visit("/")
-    if not is_won {
-      tab.click("CHARIOT")
-      tab.click("CLARINET")
-      tab.type("Childhood word", "cart")
-    }
-
-    tab.store(:local, "reunion", missed_save, is_heard: false)
+    if not is_won { prepare(tab, "CHARIOT", "CLARINET", "cart") }
+    put_save(tab, missed_save, is_heard: false)
     tab.focus(role(:tab, "Rehearsal 4 guests"))
     for _ in 0..steps { tab.press("tab") }
     tab.press("enter")
@@ -241,7 +231,7 @@ test "whatever is pressed in a tab that missed a save, it shows what it saved" w
       erasures += 1
     }
 
-    if tab.stored(:local, "reunion") != missed_save {
+    if save_in(tab) != missed_save {
       shown = (dancing(tab), tab.texts(css(".card-line")))
       tab.reload()
       expect shown == (dancing(tab), tab.texts(css(".card-line")))
@@ -249,7 +239,7 @@ test "whatever is pressed in a tab that missed a save, it shows what it saved" w
 
     // The match that the tab missed is only lost if the player said yes to that.
     tab.visit("/?night=rehearsal-1")
-    expect tab.texts(css(".card-line b")).has("LANE") == not is_erased
+    expect card(tab).has("LANE") == not is_erased
   }
 
   // Starting over is the last control, so the Tab key has been past all the others.

@@ -1,7 +1,7 @@
 import json
 import test_tabs { css, open_tab, wait }
 import ./helpers/moves { ball_13_couples, follow_hints, introduce, start_over, win_first_night }
-import ./helpers/saves { finished_diary, nights_of, open_with }
+import ./helpers/saves { finished_diary, nights_of, open_with, put_save }
 import ./helpers/screen { dancing, mark_of }
 
 with test_tabs
@@ -140,7 +140,7 @@ test "with every night of the occasion finished, the finale says so and offers t
 
   // Another tab finishes the last night, and a tab that isn't told finds out when it tries to go.
   is_heard = each(true, false)
-  tab.store(:local, "reunion", json.encode(finished_diary(nights)), is_heard: is_heard)
+  put_save(tab, json.encode(finished_diary(nights)), is_heard: is_heard)
   if not is_heard { tab.click("Play the next night") }
   wait(1s)
   expect tab.is_visible("You've finished all 100 Rehearsal nights.")

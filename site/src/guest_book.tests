@@ -1,9 +1,9 @@
 import json
 import test_tabs { BrowserTab, css, open_blank_tab, open_tab, wait }
-import ./helpers/moves { introduce, start_over, win_first_night }
+import ./helpers/moves { introduce, open_occasion, start_over, win_first_night }
 import ./helpers/pressing { Way, press_by, state_of }
-import ./helpers/saves { before_book, finished_diary, nights_of, open_with }
-import ./helpers/screen { chosen, dancing, is_warned, mark_of, remark, turn_to }
+import ./helpers/saves { before_book, finished_diary, nights_of, open_with, put_save, save_in }
+import ./helpers/screen { chosen, dancing, mark_of, remark, says_damaged, turn_to }
 
 with test_tabs
 
@@ -25,7 +25,7 @@ test "with no save every night is unplayed, and just looking changes nothing" {
   }
 
   if each(true, false) { tab.press("escape") } else { tab.click("Close") }
-  expect tab.screen() == before and tab.stored(:local, "reunion") is none
+  expect tab.screen() == before and save_in(tab) is none
   tab.click("Guest book")
   expect tab.is_focused("Tea dance 37: unplayed")
 }
@@ -46,7 +46,7 @@ test "choosing a night opens it, and counts as a visit" {
   expect mark_of(tab, "Grand ball", 13) == "unplayed"
   tab.visit("/")
   expect tab.address() == "/?night=ball-13"
-  tab.click(css("[role=tab]", showing: "Tea dance"))
+  open_occasion(tab, "Tea dance")
   expect tab.address() == "/?night=tea-37"
 }
 
@@ -125,9 +125,9 @@ test "the book holds all 400 nights, from this version or an earlier one" {
   tab = open_blank_tab()
   tab.resize(320, 568)
   for save in [diary, before_book(diary)] {
-    tab.store(:local, "reunion", json.encode(save))
+    put_save(tab, json.encode(save))
     tab.visit("/")
-    expect not is_warned(tab) and not tab.overflows_horizontally(css("html"))
+    expect not says_damaged(tab) and not tab.overflows_horizontally(css("html"))
     tab.click("Guest book")
     (page, tonight) = (tab.bounding_box(css(".page")), tab.bounding_box(css("#night-100")))
     expect page.y <= tonight.y and tonight.y + tonight.height <= page.y + page.height
@@ -183,7 +183,7 @@ test "a save from before the book has its marks, whatever the first move is" {
   }
 
   tab.reload()
-  expect not is_warned(tab) and mark_of(tab, "Tea dance", 37) == "finished with 1 hint"
+  expect not says_damaged(tab) and mark_of(tab, "Tea dance", 37) == "finished with 1 hint"
   expect mark_of(tab, "Grand ball", 13) == "begun" and mark_of(tab, "Tea dance", 6) == "unplayed"
 }
 
@@ -208,7 +208,7 @@ test "a tab that missed a finish shows it in the book, and can't finish the nigh
   win_first_night(elsewhere)
   start_over(elsewhere)
   tab = open_tab("/")
-  tab.store(:local, "reunion", elsewhere.stored(:local, "reunion"), is_heard: false)
+  put_save(tab, save_in(elsewhere), is_heard: false)
   if each(true, false) { win_first_night(tab) }
   expect mark_of(tab, "Rehearsal", 1) == "finished with 1 hint"
 }
@@ -234,12 +234,12 @@ test "a damaged number costs that night's mark and no other, and the page says s
   introduce(tab, "TRAMPOLINE", "GRAMOPHONE", "RAMP")
   introduce(tab, "MACAROON", "HONEYMOON", "MOON")
   expect mark_of(tab, "Tea dance", 37) == starred
-  save = tab.stored(:local, "reunion") else ""
-  tab.store(:local, "reunion", save.replace(`"number":37`, `"number":` + each("370", "38")))
+  save = save_in(tab) else ""
+  put_save(tab, save.replace(`"number":37`, `"number":` + each("370", "38")))
   tab.visit("/?night=rehearsal-1")
-  expect mark_of(tab, "Rehearsal", 1) == starred and is_warned(tab)
+  expect mark_of(tab, "Rehearsal", 1) == starred and says_damaged(tab)
   expect [37, 38].all(number => mark_of(tab, "Tea dance", number) == "unplayed")
   tab.click("Next night")
   tab.reload()
-  expect mark_of(tab, "Rehearsal", 1) == starred and not is_warned(tab)
+  expect mark_of(tab, "Rehearsal", 1) == starred and not says_damaged(tab)
 }

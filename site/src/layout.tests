@@ -1,9 +1,9 @@
 import test_tabs { BrowserTab, css, open_blank_tab, open_tab, wait }
 import ./helpers/moves { ball_13_couples, follow_hints, introduce }
 import ./helpers/reference { all_couples, published_guests }
-import ./helpers/saves { fullest_save }
-import ./helpers/screen { dancing }
-import ./night { Night, Occasion, nights_per_occasion }
+import ./helpers/saves { fullest_save, nights_of, put_save }
+import ./helpers/screen { dancing, expect_in_window }
+import ./night { Night, Occasion }
 
 with test_tabs
 
@@ -68,17 +68,11 @@ test "on a phone, each new dance is seen, and the next ball opens with everyone 
   expect_all_in_view(tab, 667.0)
 }
 
-fn expect_in_window(tab: BrowserTab, selector: Str, width: Int, height: Int) {
-  box = tab.bounding_box(css(selector))
-  expect box.x >= 0.0 and box.x + box.width <= F64(width)
-  expect box.y >= 0.0 and box.y + box.height <= F64(height)
-}
-
 test "on a phone, Undo is in view after a dance, and gone after a change of night" {
   tab = open_tab("/?night=ball-13")
   tab.resize(375, 667)
   introduce(tab, "NEWSPAPER", "ENTERTAINER", "NEAR")
-  expect_in_window(tab, ".undo button", 375, 667)
+  expect_in_window(tab, css(".undo button"), 375, 667)
   for arrow in ["Next night", "Previous night"] {
     tab.click(arrow)
     expect not tab.is_visible("Undo")
@@ -92,21 +86,21 @@ test "Undo is in view from the masthead to the card, and so is what it took back
   (width, height) = each((320, 568), (667, 375), (1366, 650))
   tab = open_blank_tab()
   tab.resize(width, height)
-  tab.store(:local, "reunion", fullest_save(Night { occasion: :ball, number: 13 }))
+  put_save(tab, fullest_save(Night { occasion: :ball, number: 13 }))
   tab.visit("/")
   for action in ["Sit down", "Dance again"] {
     tab.click("{action}: NEWSPAPER and ENTERTAINER")
     wait(1s)
     for place in ["How to play", "Start this night over"] {
       tab.focus(place)
-      expect_in_window(tab, ".undo button", width, height)
+      expect_in_window(tab, css(".undo button"), width, height)
     }
 
     expect not tab.overflows_horizontally(css("html"))
   }
 
   tab.click("Undo")
-  expect_in_window(tab, ".undo-news", width, height)
+  expect_in_window(tab, css(".undo-news"), width, height)
 }
 
 test "Undo covers nothing in the form or the ending" {
@@ -161,11 +155,11 @@ fn longest_on_card(night: Night, part: Str) -> Int? {
 test "on the nights with the longest words and names, nothing spills out of its place" {
   set_time_limit(2m)
   occasion = each(Occasion.rehearsal, Occasion.tea, Occasion.supper, Occasion.ball)
-  nights = List.filled_by(nights_per_occasion, i => Night { occasion, number: i + 1 })
+  nights = nights_of(occasion)
   tab = open_tab("/")
   for part in ["word", "name", "both"] {
     night = nights.max_by(night => longest_on_card(night, part) else 0) else panic("no nights")
-    tab.store(:local, "reunion", fullest_save(night))
+    put_save(tab, fullest_save(night))
     tab.visit("/")
     expect tab.is_visible("Nobody is left sitting.")
     for width in [320, 360, 480, 768, 1000, 1440] {

@@ -2,9 +2,9 @@
 // model is written from README.md, and calls none of the rules' code.
 import random
 import test_tabs { BrowserTab, css, open_tab, wait }
-import ./helpers/moves { introduce }
+import ./helpers/moves { introduce, start_over }
 import ./helpers/reference { is_inside, published_guests }
-import ./helpers/screen { is_warned, mark_of }
+import ./helpers/screen { card, mark_of, names_on_card, says_damaged }
 import ./night { Night, NightNumber }
 import ./word_lists { known_words }
 
@@ -104,9 +104,8 @@ fn expect_to_show(tab: BrowserTab, model: Model) {
   expect tab.texts(css(".guest.dancing small"))
     == dancers.map(name => "with {model.partner_of(name) else ""}")
 
-  expect tab.texts(css(".card-line b")) == model.card.map(line => copy line.word)
-  expect tab.texts(css(".card-line span"))
-    == model.card.map(line => "{line.first} and {line.second}")
+  expect card(tab) == model.card.map(line => copy line.word)
+  expect names_on_card(tab) == model.card.map(line => "{line.first} and {line.second}")
   expect tab.texts(css(".card-line button"))
     == model.card.map(line => Text(if line.is_dancing { "Sit down" } else { "Dance again" }))
 
@@ -118,7 +117,7 @@ fn expect_to_show(tab: BrowserTab, model: Model) {
   has_match = model.matches.any(line => sitting.has(line.first) and sitting.has(line.second))
   expect tab.count(css(".stuck")) == if sitting.is_empty() or has_match { 0 } else { 1 }
   expect tab.is_visible("Why it had to be this way") == sitting.is_empty()
-  expect not is_warned(tab)
+  expect not says_damaged(tab)
 }
 
 fn try_line(tab: BrowserTab, edit model: Model, line: Line) {
@@ -186,8 +185,7 @@ test "two tabs agree with a plain model of the game" {
       }
       :change_tab => active = 1 - active
       :start_over => if not model.card.is_empty() {
-        tab.click("Start this night over")
-        tab.click("Start over")
+        start_over(tab)
         model.card.clear()
         model.clues.fill(0)
       }

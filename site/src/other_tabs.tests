@@ -1,6 +1,6 @@
-import test_tabs { css, open_tab, wait }
+import test_tabs { open_tab, wait }
 import ./helpers/moves { introduce }
-import ./helpers/screen { chosen, remark }
+import ./helpers/screen { card, chosen, remark }
 
 with test_tabs
 
@@ -17,7 +17,7 @@ test "a refusal lasts until another tab moves on this night, and the picks outla
 
   introduce(second, "TRAMPOLINE", "GRAMOPHONE", "RAMP")
   wait(10ms)
-  expect first.texts(css(".card-line b")) == ["RAMP"]
+  expect card(first) == ["RAMP"]
   expect remark(first) == "Type a word of four letters or more that's hidden, in order, in both."
   expect chosen(first) == ["COMPANION", "SUBMARINE"] and first.value("Childhood word") == "MOAN"
 }

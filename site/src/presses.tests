@@ -1,7 +1,7 @@
 import test_tabs { BrowserTab, css, open_blank_tab, open_tab, wait }
 import ./helpers/moves { introduce, prepare }
 import ./helpers/pressing { Way, click_in_place, press_by, state_of }
-import ./helpers/saves { fullest_save }
+import ./helpers/saves { fullest_save, put_save }
 import ./helpers/screen { dancing, remark }
 import ./night { first_night }
 
@@ -175,12 +175,12 @@ test "on any line of the card, a double press leaves the page as a single one do
     tab = open_blank_tab(browser: "{presses} presses")
     if way == :finger { tab.add_touch_screen() }
     tab.resize(375, 667)
-    tab.store(:local, "reunion", full)
+    put_save(tab, full)
     tab.visit("/")
     match floor {
       "full" => {}
       "one couple short" => tab.click("Sit down: PLANET and PAINTER")
-      else => tab.store(:local, "reunion", full.replace("true", "false"), is_heard: false)
+      else => put_save(tab, full.replace("true", "false"), is_heard: false)
     }
 
     wait(1s)

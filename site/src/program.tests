@@ -1,6 +1,6 @@
 import random
 import test_tabs { css, open_tab, wait }
-import ./helpers/moves { introduce }
+import ./helpers/moves { introduce, open_occasion }
 import ./helpers/screen { chosen, dancing }
 import ./night { Night, first_night }
 
@@ -9,7 +9,7 @@ with test_tabs
 test "each occasion has as many guests as its tab says" {
   (title, count) = each(("Rehearsal", 4), ("Tea dance", 6), ("Supper dance", 8), ("Grand ball", 12))
   tab = open_tab("/?night=tea-9")
-  tab.click(css("[role=tab]", showing: title))
+  open_occasion(tab, title)
   expect tab.texts(css("[role=tab][aria-selected=true] small")) == ["{count} guests"]
   expect tab.count(css(".guest")) == count
 }
@@ -31,19 +31,19 @@ test "a half-made introduction doesn't follow the player to a smaller party" {
   tab = open_tab("/?night=ball-1")
   for name in tab.texts(css(".guest .name"))[10..] { tab.click(name) }
   tab.type("Childhood word", "pan")
-  tab.click(css("[role=tab]", showing: "Rehearsal"))
+  open_occasion(tab, "Rehearsal")
   expect chosen(tab).is_empty() and tab.value("Childhood word") == ""
 
   introduce(tab, "PLANET", "PAINTER", "pant")
-  tab.click(css("[role=tab]", showing: "Rehearsal"))
+  open_occasion(tab, "Rehearsal")
   expect dancing(tab).size == 2
 }
 
 test "a night that was opened by a link is remembered once it's left" {
   tab = open_tab("/?night=tea-37")
-  tab.click(css("[role=tab]", showing: "Rehearsal"))
+  open_occasion(tab, "Rehearsal")
   if each(true, false) { tab.reload() }
-  tab.click(css("[role=tab]", showing: "Tea dance"))
+  open_occasion(tab, "Tea dance")
   expect tab.is_visible("Night 37")
 }
 
@@ -98,7 +98,7 @@ test "however the player wanders, the page and each occasion keep their place" {
         here = visited[visited.size - 1]
       }
       :occasion => {
-        tab.click(css("[role=tab]", showing: occasion.title))
+        open_occasion(tab, occasion.title)
         if occasion != here.occasion { here = place_in(visited, occasion) }
       }
       :next | :previous => {

@@ -1,7 +1,7 @@
 import test_tabs { css, open_tab }
 import ./helpers/moves { introduce }
-import ./helpers/saves { open_with }
-import ./helpers/screen { dancing, is_warned, mark_of }
+import ./helpers/saves { open_with, save_in }
+import ./helpers/screen { dancing, mark_of, says_damaged }
 
 with test_tabs
 
@@ -10,7 +10,7 @@ with test_tabs
 test "a move is saved with the published layout and seal" {
   tab = open_tab("/?night=tea-37")
   tab.click("Hint")
-  expect tab.stored(:local, "reunion")
+  expect save_in(tab)
     == `{"entries":[{"night":{"occasion":"tea","number":37},"matches":[],`
       + `"hinted":["COMPANION"],"all_hints":1,"seal":705087176}]}`
 }
@@ -19,9 +19,9 @@ test "a sealed first finish opens, and a later move saves it with the same seal"
   save = `{"entries":[{"night":{"occasion":"rehearsal","number":1},"matches":[],"hinted":[],`
     + `"all_hints":1,"first_finish":1,"seal":156990867}]}`
   tab = open_with(save, "/?night=rehearsal-1")
-  expect not is_warned(tab) and dancing(tab).is_empty() and tab.count(css(".guest")) == 4
+  expect not says_damaged(tab) and dancing(tab).is_empty() and tab.count(css(".guest")) == 4
   expect mark_of(tab, "Rehearsal", 1) == "finished with 1 hint"
   introduce(tab, "PLANET", "PAINTER", "PANT")
   matches = `"matches":[{"first":"PLANET","second":"PAINTER","word":"PANT","is_dancing":true}]`
-  expect tab.stored(:local, "reunion") == save.replace(`"matches":[]`, matches)
+  expect save_in(tab) == save.replace(`"matches":[]`, matches)
 }

@@ -1,11 +1,14 @@
 import json
 import test_tabs { BrowserTab, css, open_blank_tab, open_tab, wait }
-import ./helpers/moves { introduce, start_over, win_first_night }
+import ./helpers/moves { introduce, prepare, start_over, win_first_night }
 import ./helpers/pressing { Way, press_by, state_of }
 import ./helpers/saves {
-  add_unreadable_night, before_book, copy_saves, finished_diary, nights_of, open_with,
+  add_unreadable_night, before_book, copy_saves, finished_diary, nights_of, open_with, put_save,
+  save_in, set_aside_in,
 }
-import ./helpers/screen { card, chosen, dancing, is_warned, mark_of, news, remark }
+import ./helpers/screen {
+  card, chosen, dancing, mark_of, names_on_card, news, remark, says_damaged,
+}
 import ./night { Occasion }
 
 with test_tabs
@@ -27,7 +30,7 @@ test "taking back a night's only move leaves it unplayed" {
   for _ in 0..2 {
     expect dancing(tab).is_empty() and card(tab).is_empty()
     expect mark_of(tab, "Rehearsal", 1) == "unplayed"
-    expect not tab.is_visible("Undo") and not is_warned(tab)
+    expect not tab.is_visible("Undo") and not says_damaged(tab)
     tab.reload()
   }
 }
@@ -67,10 +70,10 @@ test "pairing a couple again with their names the other way round is a move" {
   tab = open_tab("/?night=tea-37")
   introduce(tab, "COMPANION", "SUBMARINE", "MAIN")
   introduce(tab, "SUBMARINE", "COMPANION", "MAIN")
-  expect tab.texts(css(".card-line span")) == ["SUBMARINE and COMPANION"]
+  expect names_on_card(tab) == ["SUBMARINE and COMPANION"]
   tab.click("Undo")
   expect news(tab) == "Took back pairing SUBMARINE and COMPANION with MAIN."
-  expect tab.texts(css(".card-line span")) == ["COMPANION and SUBMARINE"]
+  expect names_on_card(tab) == ["COMPANION and SUBMARINE"]
   expect dancing(tab) == ["COMPANION", "SUBMARINE"]
 }
 
@@ -167,8 +170,7 @@ test "by keyboard, Undo is just past the form and the ending, and just before th
     each(("pair", "tab", 3), ("finish", "tab", 4), ("start over", "shift+tab", 1))
   tab = open_tab("/?night=rehearsal-1")
   if move == "finish" { introduce(tab, "CHARIOT", "CLARINET", "CART") }
-  for name in ["PLANET", "PAINTER"] { tab.click(name) }
-  tab.type("Childhood word", "PANT")
+  prepare(tab, "PLANET", "PAINTER", "PANT")
   tab.press("enter")
   if move == "start over" {
     for control in ["Start this night over", "Start over"] { tab.press_in(control, "space") }
@@ -248,18 +250,18 @@ test "a tab that missed another's moves on this night doesn't take them back" {
     introduce(other, "TRAMPOLINE", "GRAMOPHONE", "RAMP")
 
     // A tab that runs an earlier version writes no stamp.
-    tab.store(:local, "reunion", other.stored(:local, "reunion"), is_heard: false)
+    put_save(tab, save_in(other), is_heard: false)
   } else {
     start_over(other)
     introduce(other, "COMPANION", "SUBMARINE", "MAIN")
-    expect other.stored(:local, "reunion") == tab.stored(:local, "reunion")
+    expect save_in(other) == save_in(tab)
     copy_saves(other, tab, is_heard: false)
   }
 
   tab.click("Undo")
   expect news(tab) == "Nothing was taken back: another tab changed this night."
   expect card(tab) == card(other) and not tab.is_visible("Undo")
-  expect tab.stored(:local, "reunion") == other.stored(:local, "reunion")
+  expect save_in(tab) == save_in(other)
 }
 
 test "a tab that missed another night's save, sound or damaged, can still undo" {
@@ -269,12 +271,12 @@ test "a tab that missed another night's save, sound or damaged, can still undo" 
   copy_saves(tab, other)
   introduce(other, "PLANET", "PAINTER", "PANT")
   other.click("Next night")
-  sound = other.stored(:local, "reunion") else ""
+  sound = save_in(other) else ""
   save = if is_damaged { sound.replace(`"number":2`, `"number":200`) } else { sound }
-  tab.store(:local, "reunion", save, is_heard: false)
+  put_save(tab, save, is_heard: false)
   tab.click("Undo")
-  expect is_warned(tab) == is_damaged
-  expect (tab.stored(:local, "reunion.unread") == save) == is_damaged
+  expect says_damaged(tab) == is_damaged
+  expect (set_aside_in(tab) == save) == is_damaged
   tab.reload()
   expect card(tab) == ["MAIN", "RAMP"]
   tab.visit("/?night=rehearsal-1")
@@ -311,9 +313,9 @@ test "with all 400 nights saved, a move and an undo leave the save as it was" {
   save = json.encode(finished_diary(Occasion.all.flat_map(nights_of)))
   tab = open_with(save, "/")
   start_over(tab)
-  expect tab.stored(:local, "reunion") != save
+  expect save_in(tab) != save
   tab.click("Undo")
-  expect tab.stored(:local, "reunion") == save
+  expect save_in(tab) == save
 }
 
 test "a night from before the book keeps its mark when its first move is taken back" {
@@ -322,7 +324,7 @@ test "a night from before the book keeps its mark when its first move is taken b
   tab.click("Undo")
   tab.reload()
   expect tab.is_visible("You reunited 3 couples, with no false leads and 2 hints.")
-  expect mark_of(tab, "Tea dance", 2) == "finished with 2 hints" and not is_warned(tab)
+  expect mark_of(tab, "Tea dance", 2) == "finished with 2 hints" and not says_damaged(tab)
 }
 
 test "a tab whose move wasn't saved has nothing to take back after another tab's Undo" {
@@ -371,7 +373,7 @@ test "however another tab changes this night, Undo takes nothing back and erases
   copy_saves(tab, other)
   for control in controls.split(',') { other.click(control) }
   if notice == :unstamped {
-    tab.store(:local, "reunion", other.stored(:local, "reunion"))
+    put_save(tab, save_in(other))
   } else {
     copy_saves(other, tab, is_heard: notice == :heard)
   }
@@ -383,7 +385,7 @@ test "however another tab changes this night, Undo takes nothing back and erases
 
   expect not tab.is_visible("Undo")
   expect card(tab) == if is_saved { card(other) } else { ["MAIN", "RAMP"] }
-  expect tab.stored(:local, "reunion") == other.stored(:local, "reunion")
+  expect save_in(tab) == save_in(other)
 }
 
 test "taking back a move that was never saved leaves another tab its own Undo" {

@@ -1,8 +1,8 @@
 import random
 import test_tabs { BrowserTab, css, open_blank_tab, open_tab, wait }
 import ./helpers/moves { introduce, start_over }
-import ./helpers/saves { add_unreadable_night, fullest_save }
-import ./helpers/screen { dancing, is_warned }
+import ./helpers/saves { add_unreadable_night, fullest_save, put_save, save_in }
+import ./helpers/screen { card, dancing, expect_in_window, says_damaged }
 import ./night { Night }
 
 with test_tabs
@@ -13,18 +13,15 @@ fn warning() -> Text {
 
 fn says_unsaved(tab: BrowserTab) -> Bool { tab.is_visible(warning()) }
 
-fn dismiss_all(tab: BrowserTab) {
-  if tab.is_visible("Dismiss") { tab.click("Dismiss") }
+// Stet's own notice of a failed save has a Dismiss button, and says nothing more once that's been
+// pressed. So the page mustn't show that notice, or give its own warning a button.
+fn expect_nothing_to_dismiss(tab: BrowserTab) {
+  expect not tab.is_visible("Dismiss") and tab.count(css("[role=alert] button")) == 0
 }
 
 fn pair_the_rest_of_tea_37(tab: BrowserTab) {
   introduce(tab, "TRAMPOLINE", "GRAMOPHONE", "RAMP")
   introduce(tab, "MACAROON", "HONEYMOON", "MOON")
-}
-
-fn expect_in_view(tab: BrowserTab, target: Str, height: Int) {
-  box = tab.bounding_box(target)
-  expect box.y >= 0.0 and box.y + box.height <= F64(height)
 }
 
 fn unsaved_on_a_phone() -> BrowserTab {
@@ -37,18 +34,18 @@ fn unsaved_on_a_phone() -> BrowserTab {
 
 test "on a phone, the warning is in view and covers no control" {
   tab = unsaved_on_a_phone()
-  expect_in_view(tab, warning(), 667)
+  expect_in_window(tab, warning(), 375, 667)
   for control in ["Childhood word", "Dance", "Hint", "Undo"] {
     expect not tab.bounding_box(warning()).overlaps(tab.bounding_box(control))
   }
 }
 
-test "a finish that isn't saved comes with a warning, whatever was dismissed" {
+test "a finish that isn't saved comes with a warning that can't be dismissed" {
   tab = unsaved_on_a_phone()
-  dismiss_all(tab)
+  expect_nothing_to_dismiss(tab)
   pair_the_rest_of_tea_37(tab)
   expect says_unsaved(tab) and tab.has_text(css(".finale"), "isn't saved")
-  for target in [css(".finale"), warning()] { expect_in_view(tab, target, 667) }
+  for target in [css(".finale"), warning()] { expect_in_window(tab, target, 375, 667) }
 }
 
 test "a tab that stays unsaved because another saved first goes on saying so" {
@@ -56,7 +53,7 @@ test "a tab that stays unsaved because another saved first goes on saying so" {
   (first, second) = (open_tab("/?night=tea-37"), open_tab("/?night=rehearsal-1"))
   first.set_storage_full(true)
   introduce(first, "COMPANION", "SUBMARINE", "MAIN")
-  dismiss_all(first)
+  expect_nothing_to_dismiss(first)
   first.set_storage_full(false)
   introduce(second, "PLANET", "PAINTER", "PANT")
   pair_the_rest_of_tea_37(first)
@@ -78,7 +75,7 @@ test "the warning goes once the progress is saved" {
 type Step = pair | press_card | hint | start_over | undo | step_out | change_tab | fill_or_free
 
 fn play(tab: BrowserTab, step: Step, edit rng: random.Rng) {
-  lines = tab.count(css(".card-line"))
+  lines = card(tab).size
   match step {
     :pair => {
       matches = [("PLANET", "PAINTER", "PANT"), ("CHARIOT", "CLARINET", "CART")]
@@ -127,15 +124,15 @@ test "a tab shows what a reload would, or else says that it isn't saved" {
       for tab in tabs { tab.set_storage_full(is_full) }
     }
 
-    before = reloaded.stored(:local, "reunion")
+    before = save_in(reloaded)
     play(tabs[active], step, edit rng)
     wait(1s)
-    if reloaded.stored(:local, "reunion") != before { expect not says_unsaved(tabs[active]) }
+    if save_in(reloaded) != before { expect not says_unsaved(tabs[active]) }
 
     reloaded.visit("/?night=rehearsal-1")
     (saved_mark, _) = look_in_book(reloaded)
     for tab in tabs {
-      dismiss_all(tab)
+      expect_nothing_to_dismiss(tab)
       tab.press("escape")  // The form stands in for the ending while anyone is picked.
       expect progress(tab) == progress(reloaded) or says_unsaved(tab)
       (mark, book_says_unsaved) = look_in_book(tab)
@@ -175,7 +172,7 @@ test "however a tab gets back to what it last saved, it then shows what a reload
 
   reloaded = open_tab("/?night=rehearsal-1")
   expect progress(tab) == progress(reloaded) and not says_unsaved(tab)
-  expect is_warned(tab) == is_warned(reloaded)
+  expect says_damaged(tab) == says_damaged(reloaded)
   expect tab.is_visible("Undo") == (back != "Undo" and not is_same_night)
 }
 
@@ -184,7 +181,7 @@ test "in any window, the warning is in view and clear of whichever control is in
   (width, height) = each((320, 568), (375, 553), (375, 667), (667, 375), (768, 800), (1366, 650))
   tab = open_blank_tab()
   tab.resize(width, height)
-  tab.store(:local, "reunion", fullest_save(Night { occasion: :ball, number: 13 }))
+  put_save(tab, fullest_save(Night { occasion: :ball, number: 13 }))
   tab.visit("/")
   tab.set_storage_full(true)
   tab.click("Sit down: NEWSPAPER and ENTERTAINER")
@@ -193,7 +190,7 @@ test "in any window, the warning is in view and clear of whichever control is in
       tab.focus(place)
       for target in [place, control] {
         tab.focus(target)
-        expect_in_view(tab, warning(), height)
+        expect_in_window(tab, warning(), width, height)
         box = tab.bounding_box(warning())
         expect not box.overlaps(tab.bounding_box(target))
         expect not box.overlaps(tab.bounding_box("Undo"))

@@ -1,7 +1,8 @@
 // What a player does on the page.
-import test_tabs { BrowserTab }
+import test_tabs { BrowserTab, css }
 import ./screen { remark }
 
+// Picks two guests and types their word, but doesn't press Dance.
 pub fn prepare(tab: BrowserTab, first: Str, second: Str, word: Str) {
   tab.click(first)
   tab.click(second)
@@ -9,9 +10,7 @@ pub fn prepare(tab: BrowserTab, first: Str, second: Str, word: Str) {
 }
 
 pub fn introduce(tab: BrowserTab, first: Str, second: Str, word: Str) {
-  tab.click(first)
-  tab.click(second)
-  tab.type("Childhood word", word)
+  prepare(tab, first, second, word)
   tab.click("Dance")
 }
 
@@ -41,3 +40,5 @@ pub fn start_over(tab: BrowserTab) {
   tab.click("Start this night over")
   tab.click("Start over")
 }
+
+pub fn open_occasion(tab: BrowserTab, title: Str) { tab.click(css("[role=tab]", showing: title)) }

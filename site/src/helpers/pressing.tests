@@ -1,5 +1,6 @@
 // Single and double presses, by mouse, finger and key.
 import test_tabs { BrowserTab, css }
+import ./saves { save_in }
 
 pub type Way = mouse | finger | enter | space
 
@@ -29,5 +30,5 @@ pub fn press_by(tab: BrowserTab, way: Way, x: F64, y: F64) {
 pub fn state_of(tab: BrowserTab) -> (Text, Text, F64, Text?, Text?) {
   focused = if tab.count(css(":focus")) == 0 { "" } else { tab.name_of(css(":focus")) }
   scrolled = tab.bounding_box(css("html")).y
-  (tab.screen(), focused, scrolled, tab.stored(:local, "reunion"), tab.copied())
+  (tab.screen(), focused, scrolled, save_in(tab), tab.copied())
 }

@@ -10,21 +10,35 @@ import ../night { Night, Occasion }
 import ../party { true_partner }
 import ./reference { all_couples }
 
+// This is written out, and not taken from the page's code, since players' saves are under it.
+const save_key = "reunion"
+
+pub fn save_in(tab: BrowserTab) -> Text? { tab.stored(:local, save_key) }
+
+// The first damaged save that the page set aside.
+pub fn set_aside_in(tab: BrowserTab) -> Text? { tab.stored(:local, "{save_key}.unread") }
+
+// The page takes this for another tab's save. It doesn't hear of one while it's frozen.
+pub fn put_save(tab: BrowserTab, save: Str?, is_heard: Bool = true) {
+  tab.store(:local, save_key, save, is_heard: is_heard)
+}
+
 pub fn open_with(save: Str, address: Str) -> BrowserTab {
   tab = open_blank_tab()
-  tab.store(:local, "reunion", save)
+  put_save(tab, save)
   tab.visit(address)
   tab
 }
 
 pub fn add_unreadable_night(tab: BrowserTab) {
-  save = tab.stored(:local, "reunion") else panic("nothing is saved")
-  tab.store(:local, "reunion", save.replace(`"entries":[`, `"entries":[null,`))
+  save = save_in(tab) else panic("nothing is saved")
+  put_save(tab, save.replace(`"entries":[`, `"entries":[null,`))
 }
 
-// The tab finds all that another browser has saved, as if a second tab of its own had saved it.
+// The tab finds another browser's save and its stamp for tea-37, as if a second tab of its own had
+// left them.
 pub fn copy_saves(from: BrowserTab, to: BrowserTab, is_heard: Bool = true) {
-  for key in ["reunion", "reunion.stamp.tea-37"] {
+  for key in [Text(save_key), "{save_key}.stamp.tea-37"] {
     to.store(:local, key, from.stored(:local, key), is_heard: is_heard)
   }
 }

@@ -3,15 +3,19 @@ import test_tabs { BrowserTab, css }
 
 pub fn remark(tab: BrowserTab) -> Text { tab.texts(css(".remark")).join("") }
 
+// What the page says of a press of Undo.
 pub fn news(tab: BrowserTab) -> Text { tab.texts(css(".undo-news")).join("") }
 
 pub fn chosen(tab: BrowserTab) -> List<Text> { tab.texts(css(".guest[aria-pressed=true] .name")) }
 
 pub fn dancing(tab: BrowserTab) -> List<Text> { tab.texts(css(".guest.dancing .name")) }
 
+// The word on each line of the dance card.
 pub fn card(tab: BrowserTab) -> List<Text> { tab.texts(css(".card-line b")) }
 
-pub fn is_warned(tab: BrowserTab) -> Bool {
+pub fn names_on_card(tab: BrowserTab) -> List<Text> { tab.texts(css(".card-line span")) }
+
+pub fn says_damaged(tab: BrowserTab) -> Bool {
   tab.is_visible("Some saved progress couldn't be read, but you can play on.")
 }
 
@@ -26,4 +30,10 @@ pub fn mark_of(tab: BrowserTab, occasion: Str, number: Int) -> Text {
   label = tab.name_of(css("#night-{number}"))
   tab.press("escape")
   label.strip_prefix("{occasion} {number}: ") else panic("{label} is another night")
+}
+
+pub fn expect_in_window(tab: BrowserTab, target: Str, width: Int, height: Int) {
+  box = tab.bounding_box(target)
+  expect box.x >= 0.0 and box.x + box.width <= F64(width)
+  expect box.y >= 0.0 and box.y + box.height <= F64(height)
 }
