@@ -1,7 +1,9 @@
 import json
 import test_tabs { BrowserTab, css, open_blank_tab, open_tab, wait }
 import ./helpers/moves { introduce, open_occasion, start_over, win_first_night }
-import ./helpers/pressing { Way, press_by, state_of }
+import ./helpers/pressing {
+  Way, click_in_place, expect_double_press_to_count_once, middle_of, press_by,
+}
 import ./helpers/saves { before_book, finished_diary, nights_of, open_with, put_save, save_in }
 import ./helpers/screen { chosen, dancing, mark_of, remark, says_damaged, turn_to }
 
@@ -36,8 +38,7 @@ test "choosing a night opens it, and counts as a visit" {
   turn_to(tab, "Grand ball")
   tab.hover("Grand ball 13: unplayed")
   for _ in 0..2 {
-    tab.pointer_down()
-    tab.pointer_up()
+    click_in_place(tab)
     wait(150ms)
   }
 
@@ -50,28 +51,31 @@ test "choosing a night opens it, and counts as a visit" {
   expect tab.address() == "/?night=tea-37"
 }
 
-test "a double press on the book's button or on a night does no more than a single one" {
+test "a double press on the book's button does no more than a single one" {
   set_time_limit(3m)
   way = Way.all[each(0..Way.all.size)]
-  states = [1, 2].map(count => {
-    tab = open_blank_tab(browser: "{count} presses")
-    if way == :finger { tab.add_touch_screen() }
-    tab.resize(375, 667)
+  pressed = expect_double_press_to_count_once(way, "Guest book", tab => {
     tab.visit("/?night=ball-1")
-    ["Guest book", "Grand ball 13: unplayed"].map(target => {
-      tab.focus(target)
-      box = tab.bounding_box(target)
-      for _ in 0..count {
-        press_by(tab, way, box.x + box.width / 2.0, box.y + box.height / 2.0)
-        wait(400ms)
-      }
-
-      wait(1s)
-      (tab.address(), state_of(tab))
-    })
+    tab.focus("Guest book")
   })
 
-  expect states[0] == states[1] and states[0][1].0 == "/?night=ball-13"
+  expect pressed.is_visible("The guest book")
+}
+
+test "a double press on a night in the book does no more than a single one" {
+  set_time_limit(3m)
+  way = Way.all[each(0..Way.all.size)]
+  night = "Grand ball 13: unplayed"
+  pressed = expect_double_press_to_count_once(way, night, tab => {
+    tab.visit("/?night=ball-1")
+    tab.focus("Guest book")
+    (x, y) = middle_of(tab, "Guest book")
+    press_by(tab, way, x, y)
+    wait(1s)
+    tab.focus(night)
+  })
+
+  expect pressed.address() == "/?night=ball-13"
 }
 
 test "the book works by keyboard" {

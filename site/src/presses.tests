@@ -1,6 +1,8 @@
-import test_tabs { BrowserTab, css, open_blank_tab, open_tab, wait }
+import test_tabs { css, open_tab, wait }
 import ./helpers/moves { introduce, prepare }
-import ./helpers/pressing { Way, click_in_place, press_by, state_of }
+import ./helpers/pressing {
+  Way, click_in_place, expect_double_press_to_count_once, middle_of, press_by,
+}
 import ./helpers/saves { fullest_save, put_save }
 import ./helpers/screen { dancing, remark }
 import ./night { first_night }
@@ -41,51 +43,34 @@ test "Dance with nobody picked asks for two guests" {
   expect remark(tab) == "Pick two guests first."
 }
 
-// Opens a tab in which one press of the control that's returned will pair CHARIOT and CLARINET.
-fn ready_to_pair(way: Way, control: Str, is_last_couple: Bool, browser: Str) -> (BrowserTab, Text) {
-  tab = open_blank_tab(browser: browser)
-  if way == :finger { tab.add_touch_screen() }
-  tab.resize(375, 667)
-  tab.visit("/")
-  if is_last_couple { introduce(tab, "PLANET", "PAINTER", "pant") }
-  prepare(tab, "CHARIOT", "CLARINET", "cart")
-  if control != "Dance again" { return (tab, control) }
-
-  tab.click("Dance")
-  tab.click("Sit down: CHARIOT and CLARINET")
-  wait(1s)
-  (tab, "Dance again: CHARIOT and CLARINET")
-}
-
 test "however a couple is paired, a double press leaves the page as a single one does" {
   set_time_limit(3m)
+  dance_again = "Dance again: CHARIOT and CLARINET"
   (way, control) = each(
     (Way.mouse, "Dance"),
     (Way.finger, "Dance"),
     (Way.enter, "Childhood word"),
     (Way.enter, "Dance"),
     (Way.space, "Dance"),
-    (Way.mouse, "Dance again"),
-    (Way.enter, "Dance again"),
+    (Way.mouse, dance_again),
+    (Way.enter, dance_again),
   )
 
   is_last_couple = each(false, true)
-  states = [1, 2].map(presses => {
-    (tab, target) = ready_to_pair(way, control, is_last_couple, "{presses} presses")
-    tab.focus(target)
-    box = tab.bounding_box(target)
-    (x, y) = (box.x + box.width / 2.0, box.y + box.height / 2.0)
-    press_by(tab, way, x, y)
-    expect dancing(tab).has("CHARIOT")
-    wait(400ms)
+  pressed = expect_double_press_to_count_once(way, control, tab => {
+    tab.visit("/")
+    if is_last_couple { introduce(tab, "PLANET", "PAINTER", "pant") }
+    prepare(tab, "CHARIOT", "CLARINET", "cart")
+    if control == dance_again {
+      tab.click("Dance")
+      tab.click("Sit down: CHARIOT and CLARINET")
+      wait(1s)
+    }
 
-    // Nobody's hand is quite still.
-    if presses == 2 { press_by(tab, way, x + 3.0, y - 2.0) }
-    wait(1s)
-    state_of(tab)
+    tab.focus(control)
   })
 
-  expect states[0] == states[1]
+  expect dancing(pressed).has("CHARIOT")
 }
 
 test "a second press does nothing, however long it's held" {
@@ -132,9 +117,9 @@ test "a double press of Sit down counts once, and two presses a second apart cou
   introduce(tab, "COMPANION", "SUBMARINE", "MAIN")
   wait(1s)
   tab.focus(css(".card-line button"))
-  box = tab.bounding_box(css(".card-line button"))
+  (x, y) = middle_of(tab, css(".card-line button"))
   for _ in 0..2 {
-    press_by(tab, way, box.x + box.width / 2.0, box.y + box.height / 2.0)
+    press_by(tab, way, x, y)
     wait(gap)
   }
 
@@ -155,8 +140,7 @@ test "a second press is dropped 15 pixels from the first, and counts 30 pixels f
   introduce(tab, "COMPANION", "SUBMARINE", "MAIN")
   wait(1s)
   tab.focus("Sit down: COMPANION and SUBMARINE")
-  box = tab.bounding_box("Sit down: COMPANION and SUBMARINE")
-  (x, y) = (box.x + box.width / 2.0, box.y + box.height / 2.0)
+  (x, y) = middle_of(tab, "Sit down: COMPANION and SUBMARINE")
   press_by(tab, :mouse, x, y)
   expect dancing(tab).is_empty()
   wait(150ms)
@@ -171,10 +155,7 @@ test "on any line of the card, a double press leaves the page as a single one do
   floor = each("full", "one couple short", "emptied by a tab that wasn't heard")
   button = css(".card-line:nth-child({each(1..=3)}) button")
   full = fullest_save(first_night)
-  states = [1, 2].map(presses => {
-    tab = open_blank_tab(browser: "{presses} presses")
-    if way == :finger { tab.add_touch_screen() }
-    tab.resize(375, 667)
+  _ = expect_double_press_to_count_once(way, button, tab => {
     put_save(tab, full)
     tab.visit("/")
     match floor {
@@ -185,14 +166,5 @@ test "on any line of the card, a double press leaves the page as a single one do
 
     wait(1s)
     tab.focus(button)
-    box = tab.bounding_box(button)
-    for _ in 0..presses {
-      press_by(tab, way, box.x + box.width / 2.0, box.y + box.height / 2.0)
-      wait(400ms)
-    }
-
-    state_of(tab)
   })
-
-  expect states[0] == states[1]
 }

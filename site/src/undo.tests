@@ -1,7 +1,7 @@
 import json
-import test_tabs { BrowserTab, css, open_blank_tab, open_tab, wait }
+import test_tabs { BrowserTab, css, open_tab, wait }
 import ./helpers/moves { introduce, prepare, start_over, win_first_night }
-import ./helpers/pressing { Way, press_by, state_of }
+import ./helpers/pressing { Way, click_in_place, expect_double_press_to_count_once }
 import ./helpers/saves {
   add_unreadable_night, before_book, copy_saves, finished_diary, nights_of, open_with, put_save,
   save_in, set_aside_in,
@@ -39,8 +39,7 @@ test "a cut-in that's taken back by a double press leaves both couples, and no f
   tab = cut_in_on_tea_37()
   tab.hover("Undo")
   for _ in 0..2 {
-    tab.pointer_down()
-    tab.pointer_up()
+    click_in_place(tab)
     wait(150ms)
   }
 
@@ -187,25 +186,14 @@ test "by keyboard, Undo is just past the form and the ending, and just before th
 test "a double press of Undo leaves the page as a single one does" {
   set_time_limit(3m)
   way = each(Way.mouse, Way.finger, Way.enter, Way.space)
-  states = [1, 2].map(presses => {
-    tab = open_blank_tab(browser: "{presses} presses")
-    if way == :finger { tab.add_touch_screen() }
-    tab.resize(320, 400)
+  pressed = expect_double_press_to_count_once(way, "Undo", width: 320, height: 400, tab => {
     tab.visit("/")
     win_first_night(tab)
     tab.focus("Start this night over")
     if way is :enter | :space { tab.focus("Undo") }
-    box = tab.bounding_box("Undo")
-    for _ in 0..presses {
-      press_by(tab, way, box.x + box.width / 2.0, box.y + box.height / 2.0)
-      wait(400ms)
-    }
-
-    expect card(tab) == ["PANT"]
-    state_of(tab)
   })
 
-  expect states[0] == states[1]
+  expect card(pressed) == ["PANT"]
 }
 
 test "another tab's play on another night doesn't matter, and isn't erased" {
