@@ -1,6 +1,6 @@
 import json
 import test_tabs { BrowserTab, css, open_tab, wait }
-import ./helpers/moves { introduce, prepare, start_over, win_first_night }
+import ./helpers/moves { PageMove, introduce, make_move, prepare, start_over, win_first_night }
 import ./helpers/pressing { Way, click_in_place, expect_double_press_to_count_once }
 import ./helpers/saves {
   add_unreadable_night, before_book, copy_saves, finished_diary, nights_of, open_with, put_save,
@@ -89,12 +89,12 @@ test "an undo that leads back to a dead end says both things" {
 
 test "starting over, Sit down and Dance again can each be taken back" {
   tab = cut_in_on_tea_37()
-  for (control, taken_back) in [
-    ("Start this night over", "starting over"),
-    ("Sit down: SUBMARINE and TRAMPOLINE", "sitting SUBMARINE and TRAMPOLINE down"),
-    ("Dance again: COMPANION and SUBMARINE", "pairing COMPANION and SUBMARINE with MAIN"),
+  for (move, taken_back) in [
+    (PageMove.start_over, "starting over"),
+    (:sit_down("SUBMARINE", "TRAMPOLINE"), "sitting SUBMARINE and TRAMPOLINE down"),
+    (:dance_again("COMPANION", "SUBMARINE"), "pairing COMPANION and SUBMARINE with MAIN"),
   ] {
-    if control == "Start this night over" { start_over(tab) } else { tab.click(control) }
+    make_move(tab, move)
     expect not dancing(tab).has("TRAMPOLINE")
     wait(1s)
     tab.click("Undo")
@@ -126,15 +126,15 @@ test "a press of Hint that gives nothing new isn't a move" {
 }
 
 test "the book counts each hint that was given once, whatever is taken back" {
-  (controls, result) = each(
-    ("Hint,Undo", "1 hint"),
-    ("Hint,Undo,Hint", "2 hints"),
-    ("Hint,Hint,Start this night over,Start over,Undo", "2 hints"),
+  (moves, result) = each<(List<PageMove>, Str)>(
+    ([:hint, :undo], "1 hint"),
+    ([:hint, :undo, :hint], "2 hints"),
+    ([:hint, :hint, :start_over, :undo], "2 hints"),
   )
 
   tab = open_tab("/?night=rehearsal-1")
   introduce(tab, "PLANET", "PAINTER", "PANT")
-  for control in controls.split(',') { tab.click(control) }
+  for move in moves { make_move(tab, move) }
   tab.press("escape")
   introduce(tab, "CHARIOT", "CLARINET", "CART")
   expect mark_of(tab, "Rehearsal", 1) == "finished with {result}"
@@ -164,21 +164,23 @@ test "there's nothing to take back after a reload" {
   expect not tab.is_visible("Undo")
 }
 
+type KeyedMove = pair | finish | start_over
+
 test "by keyboard, Undo is just past the form and the ending, and just before the card" {
   (move, key, presses) =
-    each(("pair", "tab", 3), ("finish", "tab", 4), ("start over", "shift+tab", 1))
+    each((KeyedMove.pair, "tab", 3), (:finish, "tab", 4), (:start_over, "shift+tab", 1))
   tab = open_tab("/?night=rehearsal-1")
-  if move == "finish" { introduce(tab, "CHARIOT", "CLARINET", "CART") }
+  if move == :finish { introduce(tab, "CHARIOT", "CLARINET", "CART") }
   prepare(tab, "PLANET", "PAINTER", "PANT")
   tab.press("enter")
-  if move == "start over" {
+  if move == :start_over {
     for control in ["Start this night over", "Start over"] { tab.press_in(control, "space") }
   }
 
   for _ in 0..presses { tab.press(key) }
   expect tab.is_focused("Undo")
   tab.press("enter")
-  expect tab.is_focused(css(".undo-news")) and card(tab).has("PANT") == (move == "start over")
+  expect tab.is_focused(css(".undo-news")) and card(tab).has("PANT") == (move == :start_over)
 }
 
 // At the foot of a long page, Undo scrolls back to the form, and leaves something else in its
@@ -336,21 +338,20 @@ type Notice = heard | missed | unstamped
 test "however another tab changes this night, Undo takes nothing back and erases nothing" {
   set_time_limit(2m)
   is_saved = each(false, true)
-  controls = each(
-    "Undo",
-    "Hint",
-    "Sit down: COMPANION and SUBMARINE",
-    "Start this night over,Start over",
-    "Sit down: COMPANION and SUBMARINE,Undo",
+  sit_down = PageMove.sit_down("COMPANION", "SUBMARINE")
+  (move, is_changed_back) = each<(PageMove, Bool)>(
+    (:undo, false),
+    (:hint, false),
+    (sit_down, false),
+    (:start_over, false),
+    (sit_down, true),
   )
 
   notice = each(Notice.heard, Notice.missed, Notice.unstamped)
 
   // The other tab can't undo once it has seen this one's move, and only a stamp shows a change that
   // has been changed back.
-  if (is_saved and controls == "Undo") or (notice == :unstamped and controls.ends_with(",Undo")) {
-    return
-  }
+  if (is_saved and move == :undo) or (notice == :unstamped and is_changed_back) { return }
 
   (tab, other) = (open_tab("/?night=tea-37"), open_tab("/?night=tea-37", browser: "other"))
   introduce(other, "COMPANION", "SUBMARINE", "MAIN")
@@ -359,7 +360,8 @@ test "however another tab changes this night, Undo takes nothing back and erases
   introduce(tab, "TRAMPOLINE", "GRAMOPHONE", "RAMP")
   tab.set_storage_full(false)
   copy_saves(tab, other)
-  for control in controls.split(',') { other.click(control) }
+  make_move(other, move)
+  if is_changed_back { other.click("Undo") }
   if notice == :unstamped {
     put_save(tab, save_in(other))
   } else {
@@ -419,10 +421,10 @@ test "Undo says what it took back, though the move wasn't saved and another nigh
 
 test "whatever becomes of the save and of other nights, Undo says what it took back" {
   set_time_limit(2m)
-  (controls, said) = each(
-    ("Sit down: PLANET and PAINTER", "Took back sitting PLANET and PAINTER down."),
-    ("Hint", "Took back a hint. The guest book remembers it."),
-    ("Start this night over,Start over", "Took back starting over."),
+  (move, said) = each(
+    (PageMove.sit_down("PLANET", "PAINTER"), "Took back sitting PLANET and PAINTER down."),
+    (:hint, "Took back a hint. The guest book remembers it."),
+    (:start_over, "Took back starting over."),
   )
 
   (is_full_for_move, is_full_for_undo) = each((true, true), (true, false), (false, true))
@@ -430,7 +432,7 @@ test "whatever becomes of the save and of other nights, Undo says what it took b
   (tab, other) = (open_tab("/?night=rehearsal-1"), open_tab("/?night=rehearsal-2"))
   introduce(tab, "PLANET", "PAINTER", "PANT")
   tab.set_storage_full(is_full_for_move)
-  for control in controls.split(',') { tab.click(control) }
+  make_move(tab, move)
   for is_others_turn in [is_other_first, not is_other_first] {
     tab.set_storage_full(is_full_for_undo and not is_others_turn)
     if is_others_turn { other.click("Hint") } else { tab.click("Undo") }

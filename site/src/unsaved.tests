@@ -1,6 +1,6 @@
 import random
 import test_tabs { BrowserTab, css, open_blank_tab, open_tab, wait }
-import ./helpers/moves { introduce, start_over }
+import ./helpers/moves { PageMove, introduce, make_move, start_over }
 import ./helpers/saves { add_unreadable_night, fullest_save, put_save, save_in }
 import ./helpers/screen { card, dancing, expect_in_window, says_damaged }
 import ./night { Night }
@@ -144,18 +144,18 @@ test "a tab shows what a reload would, or else says that it isn't saved" {
 // Each of these ends the failure without saving anything, since the tab has nothing left to save.
 test "however a tab gets back to what it last saved, it then shows what a reload would" {
   set_time_limit(2m)
-  (there, back) = each(
-    ("Sit down: PLANET and PAINTER", "Dance again: PLANET and PAINTER"),
-    ("Sit down: PLANET and PAINTER", "Undo"),
-    ("Start this night over,Start over", "PLANET,PAINTER,Dance"),
+  (there, back) = each<(PageMove, PageMove)>(
+    (:sit_down("PLANET", "PAINTER"), :dance_again("PLANET", "PAINTER")),
+    (:sit_down("PLANET", "PAINTER"), :undo),
+    (:start_over, :pair("PLANET", "PAINTER", "PANT")),
   )
 
   (is_same_night, is_damaged) = (each(true, false), each(true, false))
-  if is_same_night and back == "Undo" { return }  // There's then nothing to take back.
+  if is_same_night and back == :undo { return }  // There's then nothing to take back.
   (tab, other) = (open_tab("/"), open_tab("/"))
   introduce(tab, "PLANET", "PAINTER", "PANT")
   tab.set_storage_full(true)
-  for control in there.split(',') { tab.click(control) }
+  make_move(tab, there)
   tab.set_storage_full(false)
   if is_same_night {
     introduce(other, "CHARIOT", "CLARINET", "CART")
@@ -165,15 +165,11 @@ test "however a tab gets back to what it last saved, it then shows what a reload
 
   if is_damaged { add_unreadable_night(tab) }
   wait(1s)
-  for control in back.split(',') {
-    if control == "Dance" { tab.type("Childhood word", "PANT") }
-    tab.click(control)
-  }
-
+  make_move(tab, back)
   reloaded = open_tab("/?night=rehearsal-1")
   expect progress(tab) == progress(reloaded) and not says_unsaved(tab)
   expect says_damaged(tab) == says_damaged(reloaded)
-  expect tab.is_visible("Undo") == (back != "Undo" and not is_same_night)
+  expect tab.is_visible("Undo") == (back != :undo and not is_same_night)
 }
 
 test "in any window, the warning is in view and clear of whichever control is in use" {

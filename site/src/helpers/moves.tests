@@ -42,3 +42,23 @@ pub fn start_over(tab: BrowserTab) {
 }
 
 pub fn open_occasion(tab: BrowserTab, title: Str) { tab.click(css("[role=tab]", showing: title)) }
+
+// For a test that's tried with each of several moves.
+pub type PageMove =
+  | pair(Text, Text, Text)
+  | sit_down(Text, Text)
+  | dance_again(Text, Text)
+  | hint
+  | start_over
+  | undo
+
+pub fn make_move(tab: BrowserTab, move: PageMove) {
+  match move {
+    :pair(first, second, word) => introduce(tab, first, second, word)
+    :sit_down(first, second) => tab.click("Sit down: {first} and {second}")
+    :dance_again(first, second) => tab.click("Dance again: {first} and {second}")
+    :hint => tab.click("Hint")
+    :start_over => start_over(tab)
+    :undo => tab.click("Undo")
+  }
+}
