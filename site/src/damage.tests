@@ -1,6 +1,6 @@
 import test_tabs { BrowserTab, open_blank_tab, open_tab }
 import ./helpers/moves { introduce, open_occasion }
-import ./helpers/saves { open_with, put_save, save_in, set_aside_in }
+import ./helpers/saves { open_with, published_save, put_save, save_in, set_aside_in }
 import ./helpers/screen { card, dancing, remark, says_damaged }
 
 with test_tabs
@@ -202,4 +202,22 @@ test "each damaged save is set aside under a key of its own" {
 
   expect tab.stored(:local, "reunion.unread") == "first"
   expect tab.stored(:local, "reunion.unread.2") == "second"
+}
+
+test "a saved match that no longer fits is dropped, and the rest are kept" {
+  (good, stale) = each(("OBSTACLE", "OBELISK"), ("PORTABLE", "PLANET"), ("TALE", "OTAL"))
+  tab = open_tab("/")
+  put_save(tab, published_save.replace(good, stale))
+  tab.visit("/")
+  expect dancing(tab) == ["MARMALADE", "MEMORABLE"]
+  expect card(tab) == ["RALE"]
+}
+
+test "the game can be played when nothing can be read or saved" {
+  tab = open_tab("/")
+  put_save(tab, "not a diary")
+  tab.reload()
+  tab.set_storage_full(true)
+  introduce(tab, "PLANET", "PAINTER", "pant")
+  expect dancing(tab) == ["PAINTER", "PLANET"]
 }

@@ -39,6 +39,17 @@ test "a half-made introduction doesn't follow the player to a smaller party" {
   expect dancing(tab).size == 2
 }
 
+test "the page, and each occasion, opens at the night last visited" {
+  tab = open_tab("/?night=tea-6")
+  tab.click("Next night")
+  tab.visit("/")
+  expect tab.is_visible("Night 7")
+  open_occasion(tab, "Rehearsal")
+  expect tab.is_visible("Night 1")
+  open_occasion(tab, "Tea dance")
+  expect tab.is_visible("Night 7")
+}
+
 test "a night that was opened by a link is remembered once it's left" {
   tab = open_tab("/?night=tea-37")
   open_occasion(tab, "Rehearsal")

@@ -1,7 +1,7 @@
 import test_tabs { css, open_tab }
 import ./helpers/moves { introduce }
-import ./helpers/saves { open_with, save_in }
-import ./helpers/screen { dancing, mark_of, says_damaged }
+import ./helpers/saves { open_with, published_save, put_save, save_in }
+import ./helpers/screen { card, dancing, mark_of, remark, says_damaged }
 
 with test_tabs
 
@@ -24,4 +24,30 @@ test "a sealed first finish opens, and a later move saves it with the same seal"
   introduce(tab, "PLANET", "PAINTER", "PANT")
   matches = `"matches":[{"first":"PLANET","second":"PAINTER","word":"PANT","is_dancing":true}]`
   expect save_in(tab) == save.replace(`"matches":[]`, matches)
+}
+
+test "a save from the first release still opens" {
+  tab = open_tab("/")
+  put_save(tab, published_save)
+  tab.visit("/")
+  expect tab.address() == "/?night=ball-13"
+  expect dancing(tab) == ["MARMALADE", "MEMORABLE"]
+  expect card(tab) == ["RALE", "TALE"]
+  expect remark(tab) == "NEWSPAPER is waiting for ENTERTAINER."
+  expect not says_damaged(tab)
+}
+
+test "a reload keeps the dancers, the card and the hint" {
+  tab = open_tab("/")
+  introduce(tab, "PLANET", "CLARINET", "lane")
+  introduce(tab, "PLANET", "PAINTER", "pant")
+  tab.reload()
+  expect dancing(tab) == ["PAINTER", "PLANET"]
+  expect card(tab) == ["LANE", "PANT"]
+  tab.click("Hint")
+  tab.reload()
+  expect remark(tab) == "Only one guest in the hall shares a word with CHARIOT."
+  tab.click("Sit down: PLANET and PAINTER")
+  tab.reload()
+  expect dancing(tab).is_empty()
 }

@@ -32,6 +32,15 @@ fn unsaved_on_a_phone() -> BrowserTab {
   tab
 }
 
+test "with storage full, a night's progress lasts while the page is open" {
+  tab = open_tab("/")
+  tab.set_storage_full(true)
+  introduce(tab, "PLANET", "PAINTER", "pant")
+  tab.click("Next night")
+  tab.click("Previous night")
+  expect dancing(tab) == ["PAINTER", "PLANET"]
+}
+
 test "on a phone, the warning is in view and covers no control" {
   tab = unsaved_on_a_phone()
   expect_in_window(tab, warning(), 375, 667)
