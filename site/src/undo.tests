@@ -1,25 +1,16 @@
 import json
-import test_tabs { BrowserTab, css, open_tab, wait }
-import ./helpers/moves { PageMove, introduce, make_move, prepare, start_over, win_first_night }
-import ./helpers/pressing { Way, click_in_place, expect_double_press_to_count_once }
-import ./helpers/saves {
-  add_unreadable_night, before_book, copy_saves, finished_diary, nights_of, open_with, put_save,
-  save_in, set_aside_in,
+import test_tabs { css, open_tab, wait }
+import ./helpers/moves {
+  PageMove, cut_in_on_tea_37, introduce, make_move, prepare, start_over, win_first_night,
 }
+import ./helpers/pressing { Way, click_in_place, expect_double_press_to_count_once }
+import ./helpers/saves { before_book, finished_diary, nights_of, open_with, save_in }
 import ./helpers/screen {
   card, chosen, dancing, mark_of, names_on_card, news, remark, says_damaged,
 }
 import ./night { Occasion }
 
 with test_tabs
-
-fn cut_in_on_tea_37() -> BrowserTab {
-  tab = open_tab("/?night=tea-37")
-  introduce(tab, "COMPANION", "SUBMARINE", "MAIN")
-  introduce(tab, "TRAMPOLINE", "GRAMOPHONE", "RAMP")
-  introduce(tab, "SUBMARINE", "TRAMPOLINE", "MINE")
-  tab
-}
 
 test "taking back a night's only move leaves it unplayed" {
   tab = open_tab("/?night=rehearsal-1")
@@ -198,106 +189,6 @@ test "a double press of Undo leaves the page as a single one does" {
   expect card(pressed) == ["PANT"]
 }
 
-test "another tab's play on another night doesn't matter, and isn't erased" {
-  first = open_tab("/?night=tea-37")
-  introduce(first, "COMPANION", "SUBMARINE", "MAIN")
-  second = open_tab("/?night=rehearsal-1")
-  introduce(second, "PLANET", "PAINTER", "PANT")
-  first.click("Undo")
-  for tab in [first, second] { tab.reload() }
-  expect card(first).is_empty() and dancing(second) == ["PAINTER", "PLANET"]
-}
-
-test "nor does its visit to this night, or a press there that changes nothing" {
-  set_time_limit(2m)
-  first = cut_in_on_tea_37()
-  second = open_tab("/?night=tea-36")
-  second.click("Next night")
-  introduce(second, "SUBMARINE", "TRAMPOLINE", "MINE")
-  expect not second.is_visible("Undo")
-  first.click("Undo")
-  wait(10ms)
-  expect card(second) == ["MAIN", "RAMP"]
-}
-
-test "only the tab that made a night's last move can take it back" {
-  (first, second) = (open_tab("/?night=tea-37"), open_tab("/?night=tea-37"))
-  introduce(first, "COMPANION", "SUBMARINE", "MAIN")
-  introduce(second, "TRAMPOLINE", "GRAMOPHONE", "RAMP")
-  wait(10ms)
-  expect not first.is_visible("Undo")
-  second.click("Undo")
-  wait(10ms)
-  for tab in [first, second] { expect card(tab) == ["MAIN"] and not tab.is_visible("Undo") }
-}
-
-test "a tab that missed another's moves on this night doesn't take them back" {
-  set_time_limit(2m)
-  (tab, other) = (open_tab("/?night=tea-37"), open_tab("/?night=tea-37", browser: "other"))
-  introduce(tab, "COMPANION", "SUBMARINE", "MAIN")
-  copy_saves(tab, other)
-  if each(true, false) {
-    introduce(other, "TRAMPOLINE", "GRAMOPHONE", "RAMP")
-
-    // A tab that runs an earlier version writes no stamp.
-    put_save(tab, save_in(other), is_heard: false)
-  } else {
-    start_over(other)
-    introduce(other, "COMPANION", "SUBMARINE", "MAIN")
-    expect save_in(other) == save_in(tab)
-    copy_saves(other, tab, is_heard: false)
-  }
-
-  tab.click("Undo")
-  expect news(tab) == "Nothing was taken back: another tab changed this night."
-  expect card(tab) == card(other) and not tab.is_visible("Undo")
-  expect save_in(tab) == save_in(other)
-}
-
-test "a tab that missed another night's save, sound or damaged, can still undo" {
-  set_time_limit(2m)
-  is_damaged = each(false, true)
-  (tab, other) = (cut_in_on_tea_37(), open_tab("/?night=rehearsal-1", browser: "other"))
-  copy_saves(tab, other)
-  introduce(other, "PLANET", "PAINTER", "PANT")
-  other.click("Next night")
-  sound = save_in(other) else ""
-  save = if is_damaged { sound.replace(`"number":2`, `"number":200`) } else { sound }
-  put_save(tab, save, is_heard: false)
-  tab.click("Undo")
-  expect says_damaged(tab) == is_damaged
-  expect (set_aside_in(tab) == save) == is_damaged
-  tab.reload()
-  expect card(tab) == ["MAIN", "RAMP"]
-  tab.visit("/?night=rehearsal-1")
-  expect card(tab) == ["PANT"]
-}
-
-test "a move is taken back when storage is full, for the move, the undo or both" {
-  (is_full_for_move, is_full_for_undo) = each((true, true), (true, false), (false, true))
-  tab = open_tab("/?night=rehearsal-1")
-  introduce(tab, "PLANET", "PAINTER", "PANT")
-  tab.set_storage_full(is_full_for_move)
-  introduce(tab, "PLANET", "CLARINET", "LANE")
-  tab.set_storage_full(is_full_for_undo)
-  tab.click("Undo")
-  expect card(tab) == ["PANT"] and dancing(tab) == ["PAINTER", "PLANET"]
-}
-
-test "a tab whose move wasn't saved doesn't undo over another tab's move" {
-  is_same_night = each(true, false)
-  tab = open_tab("/?night=tea-37")
-  other = open_tab(if is_same_night { "/?night=tea-37" } else { "/?night=tea-38" })
-  tab.set_storage_full(true)
-  introduce(tab, "COMPANION", "SUBMARINE", "MAIN")
-  tab.set_storage_full(false)
-  other.click("Hint")
-  wait(10ms)
-  if is_same_night { expect not tab.is_visible("Undo") } else { tab.click("Undo") }
-  other.reload()
-  expect remark(other).starts_with("Only one guest")
-}
-
 test "with all 400 nights saved, a move and an undo leave the save as it was" {
   set_time_limit(3m)
   save = json.encode(finished_diary(Occasion.all.flat_map(nights_of)))
@@ -315,132 +206,4 @@ test "a night from before the book keeps its mark when its first move is taken b
   tab.reload()
   expect tab.is_visible("You reunited 3 couples, with no false leads and 2 hints.")
   expect mark_of(tab, "Tea dance", 2) == "finished with 2 hints" and not says_damaged(tab)
-}
-
-test "a tab whose move wasn't saved has nothing to take back after another tab's Undo" {
-  (first, second) = (open_tab("/?night=tea-37"), open_tab("/?night=tea-37"))
-  introduce(first, "COMPANION", "SUBMARINE", "MAIN")
-  second.set_storage_full(true)
-  introduce(second, "TRAMPOLINE", "GRAMOPHONE", "RAMP")
-  second.set_storage_full(false)
-  first.click("Undo")
-  wait(10ms)
-  expect not second.is_visible("Undo")
-  for tab in [first, second] {
-    tab.reload()
-    expect card(tab).is_empty()
-  }
-}
-
-// Storage that's nearly full may have room for a save, but not for its stamp.
-type Notice = heard | missed | unstamped
-
-test "however another tab changes this night, Undo takes nothing back and erases nothing" {
-  set_time_limit(2m)
-  is_saved = each(false, true)
-  sit_down = PageMove.sit_down("COMPANION", "SUBMARINE")
-  (move, is_changed_back) = each<(PageMove, Bool)>(
-    (:undo, false),
-    (:hint, false),
-    (sit_down, false),
-    (:start_over, false),
-    (sit_down, true),
-  )
-
-  notice = each(Notice.heard, Notice.missed, Notice.unstamped)
-
-  // The other tab can't undo once it has seen this one's move, and only a stamp shows a change that
-  // has been changed back.
-  if (is_saved and move == :undo) or (notice == :unstamped and is_changed_back) { return }
-
-  (tab, other) = (open_tab("/?night=tea-37"), open_tab("/?night=tea-37", browser: "other"))
-  introduce(other, "COMPANION", "SUBMARINE", "MAIN")
-  copy_saves(other, tab)
-  tab.set_storage_full(not is_saved)
-  introduce(tab, "TRAMPOLINE", "GRAMOPHONE", "RAMP")
-  tab.set_storage_full(false)
-  copy_saves(tab, other)
-  make_move(other, move)
-  if is_changed_back { other.click("Undo") }
-  if notice == :unstamped {
-    put_save(tab, save_in(other))
-  } else {
-    copy_saves(other, tab, is_heard: notice == :heard)
-  }
-
-  if notice == :missed {
-    tab.click("Undo")
-    expect news(tab) == "Nothing was taken back: another tab changed this night."
-  }
-
-  expect not tab.is_visible("Undo")
-  expect card(tab) == if is_saved { card(other) } else { ["MAIN", "RAMP"] }
-  expect save_in(tab) == save_in(other)
-}
-
-test "taking back a move that was never saved leaves another tab its own Undo" {
-  (first, second) = (open_tab("/?night=tea-37"), open_tab("/?night=tea-37"))
-  introduce(first, "COMPANION", "SUBMARINE", "MAIN")
-  second.set_storage_full(true)
-  introduce(second, "TRAMPOLINE", "GRAMOPHONE", "RAMP")
-  second.set_storage_full(false)
-  for tab in [second, first] { tab.click("Undo") }
-  expect news(first) == "Took back pairing COMPANION and SUBMARINE with MAIN."
-}
-
-// Its diary is then the one that it last saved, so it goes back to reading the other tab's.
-test "a tab that reverses its unsaved move by hand can't undo what another did meanwhile" {
-  (tab, other) = (open_tab("/?night=tea-37"), open_tab("/?night=tea-37"))
-  introduce(tab, "COMPANION", "SUBMARINE", "MAIN")
-  tab.set_storage_full(true)
-  tab.click("Sit down: COMPANION and SUBMARINE")
-  tab.set_storage_full(false)
-  introduce(other, "TRAMPOLINE", "GRAMOPHONE", "RAMP")
-  if each(false, true) { add_unreadable_night(tab) }
-  wait(1s)
-  tab.click("Dance again: COMPANION and SUBMARINE")
-  expect card(tab) == ["MAIN", "RAMP"] and not tab.is_visible("Undo") and other.is_visible("Undo")
-}
-
-test "Undo says what it took back, though the move wasn't saved and another night has been" {
-  set_time_limit(2m)
-  (first, second) = (open_tab("/?night=tea-37"), open_tab("/?night=rehearsal-1"))
-  introduce(first, "COMPANION", "SUBMARINE", "MAIN")
-  first.set_storage_full(true)
-  introduce(first, "TRAMPOLINE", "GRAMOPHONE", "RAMP")
-  first.set_storage_full(false)
-  introduce(second, "PLANET", "PAINTER", "PANT")
-  first.click("Undo")
-  expect news(first) == "Took back pairing TRAMPOLINE and GRAMOPHONE with RAMP."
-  for _ in 0..2 {
-    expect card(first) == ["MAIN"] and dancing(first) == ["COMPANION", "SUBMARINE"]
-    expect card(second) == ["PANT"]
-    for tab in [first, second] { tab.reload() }
-  }
-}
-
-test "whatever becomes of the save and of other nights, Undo says what it took back" {
-  set_time_limit(2m)
-  (move, said) = each(
-    (PageMove.sit_down("PLANET", "PAINTER"), "Took back sitting PLANET and PAINTER down."),
-    (:hint, "Took back a hint. The guest book remembers it."),
-    (:start_over, "Took back starting over."),
-  )
-
-  (is_full_for_move, is_full_for_undo) = each((true, true), (true, false), (false, true))
-  is_other_first = each(true, false)
-  (tab, other) = (open_tab("/?night=rehearsal-1"), open_tab("/?night=rehearsal-2"))
-  introduce(tab, "PLANET", "PAINTER", "PANT")
-  tab.set_storage_full(is_full_for_move)
-  make_move(tab, move)
-  for is_others_turn in [is_other_first, not is_other_first] {
-    tab.set_storage_full(is_full_for_undo and not is_others_turn)
-    if is_others_turn { other.click("Hint") } else { tab.click("Undo") }
-    wait(1s)
-  }
-
-  expect news(tab) == said and tab.is_focused(css(".undo-news"))
-  expect card(tab) == ["PANT"] and dancing(tab) == ["PAINTER", "PLANET"]
-  other.reload()
-  expect remark(other).starts_with("Only one guest")
 }

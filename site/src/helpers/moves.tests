@@ -1,5 +1,5 @@
 // What a player does on the page.
-import test_tabs { BrowserTab, css }
+import test_tabs { BrowserTab, css, open_tab }
 import ./screen { remark }
 
 // Picks two guests and types their word, but doesn't press Dance.
@@ -61,4 +61,13 @@ pub fn make_move(tab: BrowserTab, move: PageMove) {
     :start_over => start_over(tab)
     :undo => tab.click("Undo")
   }
+}
+
+// Leaves SUBMARINE and TRAMPOLINE dancing, and MAIN, RAMP and MINE on the card.
+pub fn cut_in_on_tea_37() -> BrowserTab {
+  tab = open_tab("/?night=tea-37")
+  introduce(tab, "COMPANION", "SUBMARINE", "MAIN")
+  introduce(tab, "TRAMPOLINE", "GRAMOPHONE", "RAMP")
+  introduce(tab, "SUBMARINE", "TRAMPOLINE", "MINE")
+  tab
 }
