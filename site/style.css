@@ -8,10 +8,26 @@
   --gold: #f5c662;
   --rose: #f59aa6;
   --haze: #c5b0cc;
+  --gold-line: #f5c66238;
+
+  /* The desk's color, which Undo and the rules share, and the outline of a button on it. */
+  --desk: #2f1b3b;
+  --desk-line: #ffffff38;
+
+  /* What's written on the dance card, the explanation and the guest book. */
+  --ink: #8e2f48;
+  --ink-line: color-mix(in srgb, var(--ink) 40%, transparent);
+  --paper-text: #33202c;
+  --paper-muted: #6b5a61;
+
   --serif: "Iowan Old Style", "Palatino Linotype", Palatino, Georgia, "Liberation Serif", serif;
   --font-heading: var(--serif);
   --radius: 10px;
   --wall-width: clamp(255px, 23vw, 290px);
+
+  /* Undo's button, from which its place and the corner that the desk leaves for it both follow. */
+  --undo-width: 46px;
+  --undo-height: 40px;
 
   /* The warning of a failed save takes the top of the window, and the page has the rest. */
   --warning-height: 0px;
@@ -60,17 +76,18 @@ h2 { font-family: var(--serif); letter-spacing: 0 }
   gap: 10px;
   max-width: none;
   padding: 14px 16px 12px;
-  border: 1px solid #f5c66238;
+  border: 1px solid var(--gold-line);
   border-radius: 16px;
-  background: #2f1b3b;
+  background: var(--desk);
 }
 
-.desk button:not(.primary) { border: 1px solid #ffffff38; background: none }
+.desk button:not(.primary) { border: 1px solid var(--desk-line); background: none }
 .desk button:not(.primary, :disabled):hover { background: #ffffff14 }
 
-/* The desk leaves a corner free for Undo. */
-.can-undo .remarks { padding-inline: 50px }
-.can-undo .finale { padding-bottom: 44px }
+/* The desk leaves a corner free for Undo, 4px larger than the button. The button is set in from the
+   desk's edges, and the desk's own padding and the margin under the ending's buttons allow for that. */
+.can-undo .remarks { padding-inline: calc(var(--undo-width) + 4px) }
+.can-undo .finale { padding-bottom: calc(var(--undo-height) + 4px) }
 
 .papers { display: flex; flex-wrap: wrap; align-items: start; justify-content: center; gap: 18px; margin-top: 18px }
 
@@ -80,13 +97,13 @@ h2 { font-family: var(--serif); letter-spacing: 0 }
   min-width: 0;
   padding: 18px 22px;
   border-radius: 6px;
-  outline: 1px solid #8e2f4866;
+  outline: 1px solid var(--ink-line);
   outline-offset: -7px;
   background: var(--cream);
-  color: #33202c;
+  color: var(--paper-text);
 }
 
-.paper h2 { margin: 0 0 8px; color: #8e2f48; font-size: 1.35rem; font-style: italic; text-align: center }
+.paper h2 { margin: 0 0 8px; color: var(--ink); font-size: 1.35rem; font-style: italic; text-align: center }
 .paper > p { max-width: none; margin: 0 0 6px; text-align: center }
 
 @media (max-width: 999px) {

@@ -3,13 +3,22 @@ svg {
   display: block;
   width: 100%;
   border-radius: 16px;
-  box-shadow: 0 0 0 1px #f5c66238, 0 12px 40px #0006;
+  box-shadow: 0 0 0 1px var(--gold-line), 0 12px 40px #0006;
   outline: none;
   scroll-margin: 8px;
 }
 
 /* In a short window the top of the wall is cropped, so that the form stays in sight. */
-@media (min-width: 1000px) { svg { max-height: max(270px, var(--window-height) - 335px) } }
+@media (min-width: 1000px) {
+  svg {
+    /* These are as measured: the masthead with the space around it, and the form at its tallest with
+       12px above it and 16px below. */
+    --height-above: 67px;
+    --height-below: calc(12px + 240px + 16px);
+    max-height: max(270px, var(--window-height) - var(--height-above) - var(--height-below));
+  }
+}
+
 @media (max-width: 999px) { svg { max-height: max(46vw, 30dvh) } }
 
 /* On a phone, an empty floor only gets the room that the masthead, the guests and the form leave. */

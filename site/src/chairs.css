@@ -47,8 +47,9 @@ small { color: var(--haze); font-size: 0.75rem; line-height: 1.2; white-space: n
 }
 
 @media (max-width: 999px) {
-  /* The keyboard's focus shouldn't end up behind the form. */
-  .guest { scroll-margin-bottom: 325px }
+  /* The keyboard's focus shouldn't end up behind the desk. That's tallest as the ending with Undo's
+     corner, which measures 289px on a phone 320px wide. The rest allows for a further line or so. */
+  .guest { scroll-margin-bottom: calc(289px + 36px) }
   .chairs { align-content: start }
   .guest { grid-template-columns: var(--portrait-width) 1fr; gap: 0 5px; padding: 3px 5px; border-radius: 10px }
   .name { font-size: clamp(0.7rem, 3.5vw, 1.2rem); letter-spacing: 0.02em }

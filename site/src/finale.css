@@ -8,5 +8,5 @@
 
 ol { margin: 0; padding-inline-start: 1.4em }
 li { margin: 0; padding: 5px 0 }
-li b { color: #8e2f48; font-family: var(--serif); letter-spacing: 0.03em }
-.flames { display: block; color: #6b5a61; font-size: 0.8rem }
+li b { color: var(--ink); font-family: var(--serif); letter-spacing: 0.03em }
+.flames { display: block; color: var(--paper-muted); font-size: 0.8rem }

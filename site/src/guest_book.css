@@ -2,7 +2,6 @@
 
 /* It's the dance card's paper, in a binding. Only the nights scroll, unless the window is very low. */
 .book {
-  --ink: #8e2f48;
   display: flex;
   flex-direction: column;
   gap: 6px;
@@ -14,7 +13,7 @@
   border-inline-start-width: clamp(6px, 2vw, 14px);
   border-radius: 4px 14px 14px 4px;
   background: var(--cream);
-  color: #33202c;
+  color: var(--paper-text);
 }
 
 .book > * { flex: none; margin: 0 }
@@ -39,16 +38,16 @@ h2 { grid-column: 2; margin: 0; color: var(--ink); font-size: 1.5rem; font-style
   gap: 0;
   height: 44px;
   padding: 0;
-  border: 1px dotted #8e2f4866;
+  border: 1px dotted var(--ink-line);
   border-radius: 6px;
-  color: #6b5a61;
+  color: var(--paper-muted);
   cursor: pointer;
   scroll-margin: 12px;
 }
 
 .night b { font: 400 1rem / 1.15 var(--serif) }
-.night.is-begun { border: 1px dashed var(--ink); color: #33202c }
-.night.is-finished { border: 1px solid var(--ink); background: #8e2f4818; color: var(--ink) }
+.night.is-begun { border: 1px dashed var(--ink); color: var(--paper-text) }
+.night.is-finished { border: 1px solid var(--ink); background: color-mix(in srgb, var(--ink) 9.4%, transparent); color: var(--ink) }
 .night.is-finished b { font-weight: 700 }
 .night.is-starred { background: var(--gold); color: #5c1a2d }
 .night[aria-current="true"] { box-shadow: 0 0 0 2px var(--night) }

@@ -1,17 +1,28 @@
 /* The button lies in the desk's corner, and holds on to the window's edge when that scrolls away. */
-.undo { position: sticky; top: var(--warning-height); bottom: 0; width: fit-content; margin-top: -52px; padding: 6px 9px; pointer-events: none }
+.undo {
+  --inset-block: 6px;
+  position: sticky;
+  top: var(--warning-height);
+  bottom: 0;
+  width: fit-content;
+  padding: var(--inset-block) 9px;
+  pointer-events: none;
+
+  /* It comes after the hall, and is pulled up over the desk by the whole of its own height. */
+  margin-top: calc(-1 * (var(--undo-height) + 2 * var(--inset-block)));
+}
 
 .undo button {
   display: grid;
   place-content: center;
   justify-items: center;
   gap: 1px;
-  width: 46px;
-  height: 40px;
+  width: var(--undo-width);
+  height: var(--undo-height);
   min-height: 0;
   padding: 0;
-  border: 1px solid #ffffff38;
-  background: #2f1b3b;
+  border: 1px solid var(--desk-line);
+  background: var(--desk);
   font-size: 0.8rem;
   line-height: 1;
   pointer-events: auto;
