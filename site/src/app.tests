@@ -4,6 +4,28 @@ import ./helpers/screen { card, chosen, dancing, remark }
 
 with test_tabs
 
+test "a first night goes as README.md says" {
+  tab = open_tab("/")
+  for (first, second, word, said) in [
+    (
+      "PLANET",
+      "CLARINET",
+      "lane",
+      "No two guests who are still sitting share a word. Someone will have to cut in.",
+    ),
+    ("PLANET", "PAINTER", "pant", "PLANET and PAINTER were both PANT once. CLARINET sits down."),
+    ("CHARIOT", "CLARINET", "cart", "Nobody is left sitting."),
+  ] {
+    prepare(tab, first, second, word)
+    tab.press("enter")
+    expect tab.is_visible(said)
+  }
+
+  expect tab.is_visible("In the guest book: finished with no hints ★")
+  tab.click("Play the next night")
+  expect tab.address() == "/?night=rehearsal-2"
+}
+
 test "the guests sit in alphabetical order, which doesn't give the answer away" {
   tab = open_tab("/")
   expect tab.texts(css(".guest .name")) == ["CHARIOT", "CLARINET", "PAINTER", "PLANET"]
